@@ -1,0 +1,51 @@
+// What the coordinator notes about each member of staff.
+import unicode
+
+pub type Id = distinct Int
+
+// Text that's safe to put on a screen or a card.
+pub type Line = Text
+  where not it.chars.any(char => char.is_unsafe_to_print()), "can't have control characters"
+
+pub type Name = Line where not unicode.trim(it).is_empty(), "can't be blank"
+
+// `key` is the same however the name is capitalized.
+pub type Language { pub readonly name: Name, pub readonly key: Text }
+
+pub fn Language.new(take name: Name) -> Language { Language { key: unicode.name_key(name), name } }
+
+pub data Person {
+  id: Id,
+  name: Name,
+  phone: Line = "",
+  languages: List<Language>,
+  // Who has this person's phone list, which is the numbers of the people that this person calls.
+  list_holders: List<Id> = [],
+  is_unreachable: Bool = false,
+}
+
+pub spec fn can_talk(a: Person, b: Person) -> Bool {
+  any mine in a.languages {
+    any theirs in b.languages { mine.key == theirs.key }
+  }
+}
+
+pub fn Person.speaks(self, language: Language) -> Bool {
+  @languages.any(spoken => spoken.key == language.key)
+}
+
+pub fn Person.shares_language(self, other: Person) -> Bool {
+  claim result == can_talk(self, other)
+
+  @languages.any(language => other.speaks(language))
+}
+
+test "a language is the same however it's capitalized" {
+  rania = Person { id: Id(1), name: "Rania", languages: [Language("French"), Language("Arabic")] }
+  omar = Person { id: Id(2), name: "Omar", languages: [Language("ARABIC")] }
+  tom = Person { id: Id(3), name: "Tom", languages: [Language("English")] }
+  expect rania.shares_language(omar) and omar.shares_language(rania)
+  expect not rania.shares_language(tom)
+}
+
+expect Name.of(" ") is none and Name.of("a\x1bb") is none and Name.of("رانيا") is not none

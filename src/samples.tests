@@ -1,0 +1,92 @@
+// Trees for the tests.
+import ./people { Id, Language, Name, Person }
+import ./tree { Branch, Minutes, Plan, Timing }
+
+// Reads an outline that has a line for each person, indented by two spaces for each level. After
+// the name, `!` marks them unreachable, `+Ann` gives Ann their phone list, `-` takes it from their
+// own caller, and any other word is a language. They speak Arabic if none is given.
+pub fn plan_of(outline: Str) -> Plan {
+  lines = outline.lines()
+  Plan { head: branch_at(lines, 0, none) }
+}
+
+fn indent(line: Str) -> Int { line.size - line.trim_start().size }
+
+fn branch_at(lines: [Str], at: Size, caller: Id?) -> Branch {
+  words = lines[at].words().list()
+  var person = Person { id: Id(at + 1), name: words[0], phone: "555 {100 + at}", languages: [] }
+  if caller is some(id) and not words.has("-") { person.list_holders.push(id) }
+  for word in words[1..] {
+    if word == "!" {
+      person.is_unreachable = true
+    } else if word.strip_prefix("+") is some(holder) {
+      row = lines.find_where(line => line.words().first() == holder) else panic("no {holder}")
+      person.list_holders.push(Id(row + 1))
+    } else if word != "-" {
+      person.languages.push(Language(word))
+    }
+  }
+
+  if person.languages.is_empty() { person.languages.push(Language("Arabic")) }
+
+  var calls = List<Branch>()
+  for next in at + 1..lines.size {
+    if indent(lines[next]) <= indent(lines[at]) { break }
+    if indent(lines[next]) == indent(lines[at]) + 2 {
+      calls.push(branch_at(lines, next, person.id))
+    }
+  }
+
+  Branch { person, calls }
+}
+
+// The shape of a tree on one line, as in "Ann(Bo(Di) Cy)".
+pub fn shape(plan: Plan) -> Text {
+  if plan.head is some(head) { branch_shape(head) } else { "" }
+}
+
+fn branch_shape(branch: Branch) -> Text {
+  if branch.calls.is_empty() { return branch.person.name }
+  "{branch.person.name}({branch.calls.map(below => branch_shape(below)).join(" ")})"
+}
+
+// Most generated pairs share a language, so that the news gets some way down the tree.
+pub type Speaks = arabic | english | both | all_three
+
+// A generated person. Their caller is one of the people before them, and each bit of `lacks_list`
+// takes their phone list from some of the others.
+pub data Draw { caller: u8, speaks: Speaks, is_unreachable: Bool, lacks_list: u8 }
+
+// The first person always answers, since nothing at all happens if they don't.
+pub fn drawn_plan(draws: [Draw], timing: Timing = Timing {}) -> Plan {
+  Plan { head: if draws.is_empty() { none } else { drawn_branch(draws, 0) }, timing }
+}
+
+fn drawn_branch(draws: [Draw], at: Size) -> Branch {
+  draw = draws[at]
+  languages: List<Name> = match draw.speaks {
+    :arabic => ["Arabic"]
+    :english => ["English"]
+    :both => ["Arabic", "English"]
+    :all_three => ["French", "English", "Arabic"]
+  }
+
+  var person = Person {
+    id: Id(at + 1),
+    name: "P{at}.",
+    phone: "555 {100 + at}",
+    languages: languages.map(name => Language(name)),
+    is_unreachable: draw.is_unreachable and at > 0,
+  }
+
+  for holder in 0..at {
+    if ((draw.lacks_list >> (holder % 8)) & 1) == 0 { person.list_holders.push(Id(holder + 1)) }
+  }
+
+  var calls = List<Branch>()
+  for next in at + 1..draws.size {
+    if draws[next].caller % next == at { calls.push(drawn_branch(draws, next)) }
+  }
+
+  Branch { person, calls }
+}
