@@ -1,7 +1,7 @@
 // Works out when each person hears the news, or why they don't. Times are minutes after the head of
 // the tree has it.
 import ./people { Person, can_talk }
-import ./tree { Branch, Plan, Timing }
+import ./tree { Branch, Plan, Timing, everyone }
 
 // `caller` is a row of the cascade.
 pub data Call { caller: Size, start: Int, end: Int }
@@ -36,24 +36,124 @@ pub type Cascade {
   // For each row, when that person can next start a call.
   free_at: List<Int> = [],
 }
+  claim @free_at.size == @rows.size
+  claim every at, row in @rows { refers_up(row, at) }
+
+  // Nobody makes two calls at once.
+  claim every later in 0..@rows.size {
+    every earlier in 0..later {
+      if @rows[earlier].outcome is :called(a) and @rows[later].outcome is :called(b) {
+        a.caller != b.caller or a.end <= b.start
+      }
+    }
+  }
+
+  // Every call is one that its caller can really make.
+  claim every row in @rows {
+    if row.outcome is :called(call) { is_possible(@rows, row, call) }
+  }
+
+  // Each call falls to the right person, and is made unless something stands in its way.
+  claim every row in @rows { is_handled(@rows, row) }
+
+  // Nobody hears after the finish, and somebody hears right then.
+  claim every row in @rows {
+    if row.heard_at() is some(minute) { 0 <= minute <= @finish }
+  }
+  claim @finish == 0 or any row in @rows { row.heard_at() == @finish }
+
+  // Nobody is free before they've heard, or during a call.
+  claim every at, row in @rows {
+    if row.heard_at() is some(minute) { minute <= @free_at[at] }
+  }
+  claim every row in @rows {
+    if row.outcome is :called(call) { call.end <= @free_at[call.caller] }
+  }
+
+spec fn refers_up(row: Row, at: Int) -> Bool {
+  (row.parent is none) == (at == 0)
+    and (if row.parent is some(owner) { owner < at })
+    and (if row.outcome is :called(call) { call.caller < at })
+}
+
+spec fn is_possible(rows: [Row], row: Row, call: Call) -> Bool {
+  caller = rows.get(call.caller) else return false
+  heard = caller.heard_at() else return false
+  heard <= call.start < call.end
+    and not caller.person.is_unreachable
+    and can_talk(caller.person, row.person)
+    and has_number(rows, call.caller, row)
+}
+
+spec fn has_number(rows: [Row], caller: Int, row: Row) -> Bool {
+  owner = row.parent else return false
+  0 <= caller < rows.size
+    and owner < rows.size
+    and (caller == owner or rows[owner].person.list_holders.has(rows[caller].person.id))
+}
+
+spec fn is_handled(rows: [Row], row: Row) -> Bool {
+  owner = row.parent else return row.outcome is :first
+  above = rows.get(owner) else return false
+  match above.outcome {
+    :first if not above.person.is_unreachable => falls_to(rows, row, owner)
+    :called(call) =>
+      falls_to(rows, row, if above.person.is_unreachable { call.caller } else { owner })
+    else => row.outcome is :cut_off
+  }
+}
+
+spec fn falls_to(rows: [Row], row: Row, caller: Int) -> Bool {
+  0 <= caller < rows.size and match row.outcome {
+    :called(call) => call.caller == caller
+    :blocked(who, :no_shared_language) =>
+      who == caller and not can_talk(rows[caller].person, row.person)
+    :blocked(who, :no_phone_list) => who == caller and not has_number(rows, caller, row)
+    :first | :cut_off => false
+  }
+}
 
 pub fn Cascade.new(plan: Plan) -> Cascade {
+  // Everyone in the tree has a row.
+  claim result.rows.map(row => row.person)
+    == if plan.head is some(head) { everyone(head) } else { [] }
+
   var cascade = Cascade { timing: plan.timing }
   if plan.head is some(head) { cascade.add_branch(head, none) }
   cascade
 }
 
 // The rows of everyone who doesn't hear.
-pub fn Cascade.unreached(self) -> List<Row> { @rows.filter(row => row.heard_at() is none) }
+pub fn Cascade.unreached(self) -> List<Row> {
+  claim every row in @rows {
+    result.has(row) == (row.person.is_unreachable or row.outcome is :blocked(_, _) | :cut_off)
+  }
+
+  @rows.filter(row => row.heard_at() is none)
+}
 
 // Going down the outline puts inherited calls straight after the missed call that led to them.
 fn Cascade.add_branch(edit self, branch: Branch, parent: Size?) {
+  proved require if parent is some(owner) { owner < @rows.size } else { @rows.is_empty() }
+  claim @rows.size > (old @rows).size
+  claim @rows.map(row => row.person) == (old @rows).map(row => row.person) + everyone(branch)
+
   at = @rows.size
   @add_row(branch.person, parent)
-  for below in branch.calls { @add_branch(below, at) }
+  for done, below in branch.calls {
+    invariant at < @rows.size
+    invariant @rows.map(row => row.person)
+      == (old @rows).map(row => row.person)
+        + [branch.person]
+        + branch.calls[..done].flat_map(each => everyone(each))
+
+    @add_branch(below, at)
+  }
 }
 
 fn Cascade.add_row(edit self, person: Person, parent: Size?) {
+  proved require if parent is some(owner) { owner < @rows.size } else { @rows.is_empty() }
+
   outcome: Outcome = if parent is some(owner) { @next_call(owner, person) } else { :first }
   row = Row { person, parent, outcome }
   heard_at = row.heard_at()
