@@ -1,7 +1,7 @@
 // Works out when each person hears the news, or why they don't. Times are minutes after the head of
 // the tree has it.
 import ./people { Person, can_talk }
-import ./tree { Branch, Plan, Timing, everyone }
+import ./tree { Branch, Plan, Timing, all_answer, calls_made, everyone, list_rounds, rounds }
 
 // `caller` is a row of the cascade.
 pub data Call { caller: Size, start: Int, end: Int }
@@ -117,6 +117,9 @@ pub fn Cascade.new(plan: Plan) -> Cascade {
   // Everyone in the tree has a row.
   claim result.rows.map(row => row.person)
     == if plan.head is some(head) { everyone(head) } else { [] }
+  claim if plan.head is some(head) and all_answer(head) {
+    result.finish == plan.timing.answered * rounds(head)
+  }
 
   var cascade = Cascade { timing: plan.timing }
   if plan.head is some(head) { cascade.add_branch(head, none) }
@@ -135,20 +138,86 @@ pub fn Cascade.unreached(self) -> List<Row> {
 // Going down the outline puts inherited calls straight after the missed call that led to them.
 fn Cascade.add_branch(edit self, branch: Branch, parent: Size?) {
   proved require if parent is some(owner) { owner < @rows.size } else { @rows.is_empty() }
-  claim @rows.size > (old @rows).size
+  spec top = (old @rows).size
+  claim @timing == old @timing and @rows.size > top and @rows[..top] == old @rows
   claim @rows.map(row => row.person) == (old @rows).map(row => row.person) + everyone(branch)
+  claim @rows[top].person == branch.person and @rows[top].parent == parent
+  claim if all_answer(branch) and @rows[top].outcome is :called(call) {
+    call.end == (old @free_at)[call.caller] + @timing.answered
+  }
+
+  claim if all_answer(branch) { adds_time(old self, self, @rows[top], rounds(branch)) }
 
   at = @rows.size
   @add_row(branch.person, parent)
+  spec added = self
   for done, below in branch.calls {
-    invariant at < @rows.size
+    invariant @timing == old @timing and at < @rows.size and @rows[..at + 1] == added.rows
     invariant @rows.map(row => row.person)
       == (old @rows).map(row => row.person)
         + [branch.person]
         + branch.calls[..done].flat_map(each => everyone(each))
+    invariant if all_answer(branch) {
+      adds_time(old self, self, added.rows[at], list_rounds(branch.person, branch.calls[..done]))
+    }
 
+    invariant if all_answer(branch) and added.rows[at].heard_at() is some(heard) {
+      @free_at[at] == heard + @timing.answered * calls_made(branch.person, branch.calls[..done])
+    }
+
+    spec before = self
     @add_branch(below, at)
+    spec row = @rows[before.rows.size]
+    spec made = calls_made(branch.person, branch.calls[..done])
+    spec so_far = list_rounds(branch.person, branch.calls[..done])
+    prove is_handled(@rows, row) and @rows[at] == before.rows[at]
+    prove before.rows[at] == added.rows[at] and before.rows[at].person == branch.person
+    prove if all_answer(branch) { all_answer(below) and not below.person.is_unreachable }
+    prove branch.calls[..done + 1][..done] == branch.calls[..done]
+    prove calls_made(branch.person, branch.calls[..done + 1])
+      == made + Int(can_talk(branch.person, below.person))
+    prove list_rounds(branch.person, branch.calls[..done + 1])
+      == if can_talk(branch.person, below.person) {
+        max(so_far, made + 1 + rounds(below))
+      } else {
+        so_far
+      }
+
+    prove if all_answer(branch) {
+      if added.rows[at].heard_at() is some(heard) and can_talk(branch.person, below.person) {
+        row.outcome is :called(call)
+          and call.caller == at
+          and call.end == heard + @timing.answered * (made + 1)
+          and row.heard_at() == call.end
+      } else {
+        row.outcome is :blocked(_, _) | :cut_off
+      }
+    }
+
+    proof scaled_max(@timing.answered, so_far, made + 1, rounds(below))
   }
+}
+
+proof fn scaled_max(minutes: Int, so_far: Int, made: Int, length: Int) {
+  require minutes > 0
+  claim minutes * max(so_far, made + length)
+    == max(minutes * so_far, minutes * made + minutes * length)
+}
+
+// What a branch in which everyone answers does to the times. `top` is its first row, and `length`
+// is in calls.
+spec fn adds_time(before: Cascade, after: Cascade, top: Row, length: Int) -> Bool {
+  after.finish
+      == (if top.heard_at() is some(heard) {
+        max(before.finish, heard + before.timing.answered * length)
+      } else {
+        before.finish
+      })
+    and before.free_at.size <= after.free_at.size
+    and every at, minute in before.free_at {
+      after.free_at[at]
+        == if top.outcome is :called(call) and call.caller == at { call.end } else { minute }
+    }
 }
 
 fn Cascade.add_row(edit self, person: Person, parent: Size?) {

@@ -1,4 +1,3 @@
-import ./cascade { Cascade }
 import ./samples { Draw, drawn_plan, plan_of, shape }
 
 fn ordered(take plan: Plan) -> Plan {

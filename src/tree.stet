@@ -1,5 +1,5 @@
 // The plan: who calls whom, in what order, and how long a call takes.
-import ./people { Person }
+import ./people { Person, can_talk }
 
 // A person, and the people that they call, in order.
 pub data Branch { person: Person, calls: List<Branch> = [] }
@@ -14,4 +14,32 @@ pub data Plan { head: Branch? = none, timing: Timing = Timing {} }
 // The people in a branch, in the order of an outline.
 pub spec fn everyone(branch: Branch) -> [Person] {
   [branch.person] + branch.calls.flat_map(below => everyone(below))
+}
+
+pub spec fn all_answer(branch: Branch) -> Bool {
+  not branch.person.is_unreachable and every below in branch.calls { all_answer(below) }
+}
+
+// How long a branch takes when everyone answers, in calls, from when its top person hears.
+pub spec fn rounds(branch: Branch) -> Int {
+  claim result >= 0
+
+  list_rounds(branch.person, branch.calls)
+}
+
+pub spec fn list_rounds(caller: Person, calls: [Branch]) -> Int {
+  claim result >= 0
+
+  if calls.size == 0 { return 0 }
+  last = calls[calls.size - 1]
+  before = list_rounds(caller, calls[..calls.size - 1])
+  if can_talk(caller, last.person) {
+    max(before, calls_made(caller, calls) + rounds(last))
+  } else {
+    before
+  }
+}
+
+pub spec fn calls_made(caller: Person, calls: [Branch]) -> Int {
+  calls.count(below => can_talk(caller, below.person))
 }
