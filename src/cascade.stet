@@ -152,7 +152,6 @@ fn Cascade.add_branch(edit self, branch: Branch, parent: Size?) {
   @add_row(branch.person, parent)
   spec added = self
   for done, below in branch.calls {
-    invariant @timing == old @timing and at < @rows.size and @rows[..at + 1] == added.rows
     invariant @rows.map(row => row.person)
       == (old @rows).map(row => row.person)
         + [branch.person]
@@ -170,18 +169,6 @@ fn Cascade.add_branch(edit self, branch: Branch, parent: Size?) {
     spec row = @rows[before.rows.size]
     spec made = calls_made(branch.person, branch.calls[..done])
     spec so_far = list_rounds(branch.person, branch.calls[..done])
-    prove is_handled(@rows, row) and @rows[at] == before.rows[at]
-    prove before.rows[at] == added.rows[at] and before.rows[at].person == branch.person
-    prove if all_answer(branch) { all_answer(below) and not below.person.is_unreachable }
-    prove branch.calls[..done + 1][..done] == branch.calls[..done]
-    prove calls_made(branch.person, branch.calls[..done + 1])
-      == made + Int(can_talk(branch.person, below.person))
-    prove list_rounds(branch.person, branch.calls[..done + 1])
-      == if can_talk(branch.person, below.person) {
-        max(so_far, made + 1 + rounds(below))
-      } else {
-        so_far
-      }
 
     prove if all_answer(branch) {
       if added.rows[at].heard_at() is some(heard) and can_talk(branch.person, below.person) {

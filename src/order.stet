@@ -59,16 +59,7 @@ pub proof fn no_order_is_faster(ordered: Branch, other: Branch, timing: Timing) 
 fn order_branch(edit branch: Branch) {
   claim same_tree(branch, old branch) and is_longest_first(branch)
 
-  for at in 0..branch.calls.size {
-    invariant branch.person == (old branch).person and branch.calls.size == (old branch).calls.size
-    invariant every i in 0..at {
-      same_tree(branch.calls[i], (old branch).calls[i]) and is_longest_first(branch.calls[i])
-    }
-
-    invariant every i in at..branch.calls.size { branch.calls[i] == (old branch).calls[i] }
-
-    order_branch(edit branch.calls[at])
-  }
+  for at in 0..branch.calls.size { order_branch(edit branch.calls[at]) }
 
   spec unsorted = branch.calls
   branch.calls.sort_by(below => -count_rounds(below))
@@ -82,7 +73,6 @@ fn count_rounds(branch: Branch) -> Int {
   var made = 0, longest = 0
   for done, below in branch.calls {
     invariant made == calls_made(branch.person, branch.calls[..done])
-    invariant longest == list_rounds(branch.person, branch.calls[..done])
 
     if branch.person.shares_language(below.person) {
       made += 1

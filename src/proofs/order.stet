@@ -38,12 +38,7 @@ proof fn descending_wastes_nothing(caller: Person, calls: [Branch]) {
     or (long_calls(caller, calls, least) > 0
       and list_rounds(caller, calls) <= long_calls(caller, calls, least) + least)
 
-  if calls.size > 0 {
-    descending_wastes_nothing(caller, calls[..calls.size - 1])
-    last = calls[calls.size - 1]
-    prove every below in calls { rounds(below) >= rounds(last) }
-    prove long_calls(caller, calls, rounds(last)) == calls_made(caller, calls)
-  }
+  if calls.size > 0 { descending_wastes_nothing(caller, calls[..calls.size - 1]) }
 }
 
 proof fn no_fewer_long_calls(caller: Person, best: [Branch], other: [Branch], least: Int) {
@@ -92,13 +87,10 @@ proof fn shuffle_keeps_calls(shuffled: [Branch], inner: [Branch], original: [Bra
   require every at in 0..inner.size { same_tree(inner[at], original[at]) }
   claim same_calls(shuffled, original)
 
-  permutation_size(shuffled, inner)
   if shuffled.size > 0 {
     last = shuffled[shuffled.size - 1]
     before = shuffled[..shuffled.size - 1]
-    prove inner.has(last)
     if inner.find_where(below => identical(below, last)) is some(at) {
-      prove is_permutation(before, inner.without(at))
       shuffle_keeps_calls(before, inner.without(at), original.without(at))
     }
   }
