@@ -1,0 +1,43 @@
+import ./samples { Draw, drawn_plan, shape }
+
+test "a plan reads back as it was written" (draws: List<Draw>, timing: Timing) {
+  plan = drawn_plan(draws, timing)
+  expect decode(encode(plan)) == plan
+}
+
+// Each entry is the fields of a person, apart from their languages.
+fn file_of(entries: [Str]) -> Text {
+  staff = entries.map(entry => "\{{entry},\"languages\":[\"Arabic\"]}").join(",")
+  "\{\"call_minutes\":3,\"no_answer_minutes\":1,\"people\":[{staff}]}"
+}
+
+fn complaint(contents: Str) -> Text {
+  _ = decode(contents) catch damaged { return damaged.why }
+  "none"
+}
+
+const ann = `"id":1,"name":"Ann"`
+
+test "a person may be listed before their caller" {
+  plan = decode(file_of([`"id":7,"name":"Cy","caller":1`, ann, `"id":2,"name":"Bo","caller":1`]))
+  expect shape(plan) == "Ann(Cy Bo)"
+}
+
+test "a file that isn't one tree is refused" {
+  expect complaint(file_of([ann, ann])) == "two people have the id 1"
+  expect complaint(file_of([ann, `"id":2,"name":"Bo"`]))
+    == "exactly one person has to have no caller"
+  expect complaint(file_of([`"id":1,"name":"Ann","caller":1`]))
+    == "exactly one person has to have no caller"
+  expect complaint(file_of([ann, `"id":2,"name":"Bo","caller":9`])) == "nobody has the id 9"
+  expect complaint(file_of([`"id":1,"name":"Ann","list_holders":[9]`])) == "nobody has the id 9"
+  expect complaint(file_of([ann, `"id":2,"name":"Bo","caller":3`, `"id":3,"name":"Cy","caller":2`]))
+    == "some people call each other in a circle"
+}
+
+test "so is one with a bad value, or a field that a save would erase" {
+  expect complaint(file_of([`"id":1,"name":" "`])).contains("can't be blank")
+  expect complaint(file_of([`"id":1,"name":"\u001b[2J"`])).contains("control characters")
+  expect complaint(file_of([ann]).replace("3", "0")).contains("call_minutes")
+  expect complaint(file_of([`"id":1,"name":"Ann","email":"x"`])).contains("isn't known")
+}
