@@ -34,7 +34,7 @@ pub type Cascade {
   // When the last person to hear does so.
   pub readonly finish: Int = 0,
   // For each row, when that person can next start a call.
-  free_at: List<Int> = [],
+  pub readonly free_at: List<Int> = [],
 }
   claim @free_at.size == @rows.size
   claim every at, row in @rows { refers_up(row, at) }
@@ -134,6 +134,9 @@ pub fn Cascade.unreached(self) -> List<Row> {
 
   @rows.filter(row => row.heard_at() is none)
 }
+
+// This is after the finish if the last call is a missed one.
+pub fn Cascade.last_call_end(self) -> Int { @free_at.max() else 0 }
 
 // Going down the outline puts inherited calls straight after the missed call that led to them.
 fn Cascade.add_branch(edit self, branch: Branch, parent: Size?) {
