@@ -1,11 +1,13 @@
 // The state of the interface, and what the coordinator can do to it. There are no ports here.
 import ./cascade { Cascade }
 import ./edits { Refusal }
+import ./forms { PersonForm }
 import ./order
 import ./people { Id, Person }
 import ./tree { Plan }
 
-pub type Mode = browsing | listing_unreached
+// Each of these is about the selected person, who stays the same until it's over.
+pub type Mode = browsing | adding | editing | listing_unreached
 
 // The plan and its cascade are frozen because this is copied for every key.
 pub type App {
@@ -16,6 +18,7 @@ pub type App {
   // A row of the cascade.
   pub selected: Size = 0,
   pub mode: Mode = :browsing,
+  pub person_form: PersonForm = PersonForm {},
   // What the last key did, or why it did nothing.
   pub notice: Text = "",
 }
@@ -53,6 +56,34 @@ fn App.replace_plan(edit self, take plan: Frozen<Plan>, follow: Id?) {
 fn App.select(edit self, id: Id?) {
   nearest = max(min(@selected, @cascade.rows.size - 1), 0)
   @selected = @cascade.rows.find_where(row => row.person.id == id) else nearest
+}
+
+pub fn App.start_adding(edit self) {
+  @person_form = PersonForm {}
+  @mode = :adding
+}
+
+pub fn App.start_editing(edit self) {
+  @person_form = PersonForm.of_person(@selected_person() else return)
+  @mode = :editing
+}
+
+// The selection stays with the caller, so that their whole list can be typed in one go.
+pub fn App.submit_person(edit self) {
+  details = @person_form.details() catch mistake {
+    @notice = mistake.message
+    return
+  }
+
+  if @mode is :editing {
+    @change_selected((plan, id) => edits.set_details(edit plan, id, details))
+  } else {
+    caller = @selected_person()?.id
+    @change(plan => _ = edits.add(edit plan, caller, details))
+    @notice = "Added {details.name}."
+  }
+
+  @mode = :browsing
 }
 
 pub fn App.order_calls(edit self) {

@@ -7,6 +7,7 @@ import ./wording
 pub fn show(edit app: App) {
   match app.mode {
     :browsing => {}
+    :adding | :editing => person_form(edit app)
     :listing_unreached => unreached(edit app)
   }
 }
@@ -14,6 +15,40 @@ pub fn show(edit app: App) {
 fn footer(edit app: App, hint: Str) {
   ui.label(hint, style: muted)
   if ui.is_pressed(:escape) { app.mode = :browsing }
+}
+
+// Returns true at Enter.
+fn field(title: Str, edit value: Text, placeholder: Str = "") -> Bool {
+  var is_entered = false
+  ui.row(gap: 1, () => {
+    ui.label(
+      title,
+      style: if ui.has_focus(title) { ui.theme().focus } else { muted },
+      width: :fixed(11),
+    )
+    is_entered = ui.text_input(title, edit value, placeholder: placeholder)
+  })
+
+  is_entered
+}
+
+fn person_form(edit app: App) {
+  title = match app.selected_person() {
+    none => "Who has the news first?"
+    some(person) if app.mode is :editing => "Edit {person.name}"
+    some(caller) => "Add someone for {caller.name} to call"
+  }
+
+  ui.dialog("person", title, width: :fixed(64), () => {
+    if field("Name", edit app.person_form.name) { ui.focus("Phone") }
+    if field("Phone", edit app.person_form.phone) { ui.focus("Languages") }
+    if field("Languages", edit app.person_form.languages, "with commas between them") {
+      app.submit_person()
+    }
+
+    ui.label(app.notice, style: bad)
+    footer(edit app, "Enter next field, then save  ↑↓ field  Esc cancel")
+  })
 }
 
 fn unreached(edit app: App) {

@@ -10,7 +10,11 @@ import ./wording
 
 const bold = Style { bold: true }
 
+const empty_keys = [("a", "add"), ("q", "quit")]
+
 const tree_keys = [
+  ("a", "add"),
+  ("e", "edit"),
   ("o", "auto-order"),
   ("x", "unreachable"),
   ("r", "reset marks"),
@@ -27,7 +31,9 @@ pub fn show(edit app: App) {
 
   title_line(app)
   if app.cascade.rows.is_empty() {
-    ui.column(height: :fill, padding: (2, 1), () => ui.text("Nobody is in the tree yet."))
+    ui.column(height: :fill, padding: (2, 1), () => {
+      ui.text("Nobody is in the tree yet. Press a to add the person who has the news first.")
+    })
   } else {
     app.selected = chart.show(app.cascade.value, app.selected)
     ui.separator()
@@ -35,16 +41,20 @@ pub fn show(edit app: App) {
     unreached_line(app.cascade.value)
   }
 
-  ui.label(app.notice, style: Style { color: :yellow, bold: true })
-  key_hints(tree_keys)
+  // A dialog shows its own notice.
+  notice = if app.mode is :browsing { app.notice } else { "" }
+  ui.label(notice, style: Style { color: :yellow, bold: true })
+  if app.cascade.rows.is_empty() { key_hints(empty_keys) } else { key_hints(tree_keys) }
   handle_keys(edit app)
   dialogs.show(edit app)
 }
 
 fn handle_keys(edit app: App) {
   if ui.is_pressed(:char('q')) { ui.quit() }
+  if ui.is_pressed(:char('a')) { app.start_adding() }
   if app.cascade.rows.is_empty() { return }
 
+  if ui.is_pressed(:char('e')) or ui.is_pressed(:enter) { app.start_editing() }
   if ui.is_pressed(:char('o')) { app.order_calls() }
   if ui.is_pressed(:char('x')) {
     app.change_selected((plan, id) => edits.toggle_unreachable(edit plan, id))

@@ -74,6 +74,23 @@ test "o orders the lists, and the selection stays with its person" {
   expect not screen_after(["o", down]).contains("Ordered")
 }
 
+test "a tree is typed in from nothing" {
+  (app, screen) = after_typing(Plan {}, ["aAnn\r1\rArabic\r", "aBo\r2\rarabic\raqx\r\rFrench\r"])
+  expect shape(app.plan.value) == "Ann(Bo qx)"
+  expect screen.contains("2 of 3 hear within 3 min") and screen.contains("Not reached (1): qx")
+}
+
+test "a form with a mistake stays open, and Esc drops it" {
+  expect screen_after(["aGus\r\r\r"]).contains("Type at least one language.")
+  expect shape_after(["aGus\r\r\r", "Arabic\r"]) == "Ann(Bo Cy(Di Ed) Gus)"
+  expect shape_after(["aGus\r\rArabic", escape]) == "Ann(Bo Cy(Di Ed))"
+}
+
+test "editing a person times the calls again" {
+  screen = screen_after([down, "eb\r9\r\x15French\r"])
+  expect screen.contains("Bob, tel 555 1019") and screen.contains("Shares no language with Ann.")
+}
+
 test "a name can be read at the bottom of a deep tree" {
   outline = List.filled_by(40, at => "{"  ".repeat(at)}Person{at}").join("\n")
   expect after_typing(plan_of(outline), ["\x1b[F"]).1.contains("└ Person39")

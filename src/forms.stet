@@ -1,0 +1,62 @@
+// What the coordinator types, and how it's checked.
+import ./edits { Details }
+import ./people { Language, Line, Name, Person }
+import ./wording
+
+pub table Mistake | message: Str {
+  no_name         | "Type a name."
+  no_language     | "Type at least one language."
+}
+
+pub data PersonForm { name: Text = "", phone: Text = "", languages: Text = "" }
+
+pub fn PersonForm.of_person(person: Person) -> PersonForm {
+  PersonForm { name: person.name, phone: person.phone, languages: wording.languages(person) }
+}
+
+pub fn PersonForm.details(self) -> Details {
+  name = Name.of(tidy(@name)) else fail Mistake.no_name
+  var languages = List<Language>()
+
+  // An Arabic keyboard has a comma of its own.
+  for typed in @languages.replace("،", ",").split(',') {
+    language = Language(Name.of(tidy(typed)) else continue)
+    if not languages.any(known => known.key == language.key) { languages.push(language) }
+  }
+
+  if languages.is_empty() { fail Mistake.no_language }
+  Details { name, phone: tidy(@phone), languages }
+}
+
+// Leaves single spaces between words. It also drops the invisible direction marks that come with
+// text pasted from a chat or a list of contacts.
+fn tidy(typed: Str) -> Line {
+  var visible = ""
+  for char in typed.chars {
+    if char.is_space() {
+      visible.push(' ')
+    } else if not char.is_unsafe_to_print() {
+      visible.push_char(char)
+    }
+  }
+
+  visible.words().list().join(" ")
+}
+
+test "languages are split at commas, and repeats are dropped" {
+  form = PersonForm { name: " Rania  Haddad ", languages: "Arabic، sign  language,,ARABIC" }
+  expect form.details().name == "Rania Haddad"
+  expect form.details().languages.map(language => language.name) == ["Arabic", "sign language"]
+}
+
+test "a pasted number loses its direction marks" {
+  form = PersonForm { name: "رانيا", phone: "\u{202a}+962 6\u{a0}555\u{202c}", languages: "Arabic" }
+  expect form.details().phone == "+962 6 555"
+}
+
+expect PersonForm { name: " \u{200f}", languages: "Arabic" }.details() fails :no_name
+expect PersonForm { name: "Ann", languages: " , " }.details() fails :no_language
+
+test "whatever is typed is accepted or refused" (form: PersonForm) {
+  _ = form.details() catch _ { return }
+}
