@@ -6,8 +6,16 @@ import ./order
 import ./people { Id, Person }
 import ./tree { Plan }
 
-// Each of these is about the selected person, who stays the same until it's over.
-pub type Mode = browsing | adding | editing | listing_unreached
+// A dialog is about the selected person, who stays the same while it's open.
+pub type Mode =
+  | browsing
+  | moving(Person)  // The selection picks this person's new caller.
+  | adding
+  | editing
+  | listing_unreached
+
+// The plan before a change, and who was selected.
+data Earlier { plan: Frozen<Plan>, selected: Id? }
 
 // The plan and its cascade are frozen because this is copied for every key.
 pub type App {
@@ -15,6 +23,7 @@ pub type App {
   pub readonly cascade: Frozen<Cascade>,
   // Goes up each time that the plan changes.
   pub readonly revision: Int = 0,
+  history: List<Earlier> = [],
   // A row of the cascade.
   pub selected: Size = 0,
   pub mode: Mode = :browsing,
@@ -37,7 +46,20 @@ pub fn App.change(edit self, apply: fn(edit Plan) fails Refusal) {
     return
   }
 
-  if plan != @plan.value { @replace_plan(Frozen.of(plan), @selected_person()?.id) }
+  if plan == @plan.value { return }
+  selected = @selected_person()?.id
+  @history.push(Earlier { plan: @plan, selected })
+  @replace_plan(Frozen.of(plan), selected)
+}
+
+pub fn App.undo(edit self) {
+  earlier = @history.pop() else {
+    @notice = "There's nothing to undo."
+    return
+  }
+
+  @replace_plan(earlier.plan, earlier.selected)
+  @notice = "Undone."
 }
 
 pub fn App.change_selected(edit self, apply: fn(edit Plan, Id) fails Refusal) {
@@ -83,6 +105,25 @@ pub fn App.submit_person(edit self) {
     @notice = "Added {details.name}."
   }
 
+  @mode = :browsing
+}
+
+pub fn App.remove_selected(edit self) {
+  person = @selected_person() else return
+  @change(plan => edits.remove(edit plan, person.id))
+  @notice = "Removed {person.name}. Press u to undo."
+}
+
+pub fn App.start_moving(edit self) { @mode = :moving(@selected_person() else return) }
+
+pub fn App.finish_moving(edit self, moved: Id) {
+  caller = @selected_person() else panic("a tree with someone to move has a selection")
+  @stop_moving(moved)
+  @change(plan => edits.move_under(edit plan, moved, caller.id))
+}
+
+pub fn App.stop_moving(edit self, moved: Id) {
+  @select(moved)
   @mode = :browsing
 }
 

@@ -6,7 +6,7 @@ import ./wording
 
 pub fn show(edit app: App) {
   match app.mode {
-    :browsing => {}
+    :browsing | :moving(_) => {}
     :adding | :editing => person_form(edit app)
     :listing_unreached => unreached(edit app)
   }

@@ -6,19 +6,29 @@ import ./cascade { Cascade }
 import ./chart { bad, muted }
 import ./dialogs
 import ./edits
+import ./people { Person }
 import ./wording
 
 const bold = Style { bold: true }
+const prominent = Style { color: :yellow, bold: true }
 
-const empty_keys = [("a", "add"), ("q", "quit")]
+const empty_keys = [("a", "add"), ("u", "undo"), ("q", "quit")]
+
+const moving_keys = [("↑↓", "choose"), ("Enter", "move them here"), ("Esc", "cancel")]
 
 const tree_keys = [
   ("a", "add"),
   ("e", "edit"),
+  ("d", "remove"),
+  ("m", "move"),
+  ("←→", "nest"),
+  ("h", "to top"),
+  ("[ ]", "call earlier, later"),
   ("o", "auto-order"),
   ("x", "unreachable"),
   ("r", "reset marks"),
   ("n", "not reached"),
+  ("u", "undo"),
   ("q", "quit"),
 ]
 
@@ -41,26 +51,40 @@ pub fn show(edit app: App) {
     unreached_line(app.cascade.value)
   }
 
+  if app.mode is :moving(person) { return choose_caller(edit app, person) }
+
   // A dialog shows its own notice.
   notice = if app.mode is :browsing { app.notice } else { "" }
-  ui.label(notice, style: Style { color: :yellow, bold: true })
+  ui.label(notice, style: prominent)
   if app.cascade.rows.is_empty() { key_hints(empty_keys) } else { key_hints(tree_keys) }
   handle_keys(edit app)
   dialogs.show(edit app)
 }
 
+fn choose_caller(edit app: App, moved: Person) {
+  ui.label("Who will call {moved.name}?", style: prominent)
+  key_hints(moving_keys)
+  if ui.is_pressed(:enter) { app.finish_moving(moved.id) }
+  if ui.is_pressed(:escape) { app.stop_moving(moved.id) }
+}
+
 fn handle_keys(edit app: App) {
   if ui.is_pressed(:char('q')) { ui.quit() }
+  if ui.is_pressed(:char('u')) { app.undo() }
   if ui.is_pressed(:char('a')) { app.start_adding() }
   if app.cascade.rows.is_empty() { return }
 
   if ui.is_pressed(:char('e')) or ui.is_pressed(:enter) { app.start_editing() }
+  if ui.is_pressed(:char('d')) { app.remove_selected() }
+  if ui.is_pressed(:char('m')) { app.start_moving() }
+  if ui.is_pressed(:right) { app.change_selected(edits.move_in) }
+  if ui.is_pressed(:left) { app.change_selected(edits.move_out) }
+  if ui.is_pressed(:char('h')) { app.change_selected(edits.make_head) }
+  if ui.is_pressed(:char('[')) { app.change_selected(edits.call_earlier) }
+  if ui.is_pressed(:char(']')) { app.change_selected(edits.call_later) }
   if ui.is_pressed(:char('o')) { app.order_calls() }
-  if ui.is_pressed(:char('x')) {
-    app.change_selected((plan, id) => edits.toggle_unreachable(edit plan, id))
-  }
-
-  if ui.is_pressed(:char('r')) { app.change(plan => edits.clear_marks(edit plan)) }
+  if ui.is_pressed(:char('x')) { app.change_selected(edits.toggle_unreachable) }
+  if ui.is_pressed(:char('r')) { app.change(edits.clear_marks) }
   if ui.is_pressed(:char('n')) { app.mode = :listing_unreached }
 }
 

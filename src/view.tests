@@ -2,6 +2,9 @@
 import ./samples { plan_of, shape }
 import ./tree { Plan }
 
+const up = "\x1b[A"
+const right = "\x1b[C"
+const left = "\x1b[D"
 const down = "\x1b[B"
 const escape = "\x1b"
 
@@ -89,6 +92,29 @@ test "a form with a mistake stays open, and Esc drops it" {
 test "editing a person times the calls again" {
   screen = screen_after([down, "eb\r9\r\x15French\r"])
   expect screen.contains("Bob, tel 555 1019") and screen.contains("Shares no language with Ann.")
+}
+
+test "the arrows nest, the brackets reorder, and h puts someone at the top" {
+  expect shape_after([down, down, right]) == "Ann(Bo(Cy(Di Ed)))"
+  expect shape_after([down, down, down, left, "[["]) == "Ann(Di Bo Cy(Ed))"
+  expect shape_after([down, "]"]) == "Ann(Cy(Di Ed) Bo)"
+  expect shape_after([down, down, "h"]) == "Cy(Ann(Bo) Di Ed)"
+  expect screen_after([down, "["]).contains("They're already first on the list.")
+}
+
+test "m picks a new caller" {
+  expect screen_after([down, down, "m"]).contains("Who will call Cy?")
+  (app, _) = after_typing(plan_of(office), [down, down, "m", up, "\r"])
+  expect shape(app.plan.value) == "Ann(Bo(Cy(Di Ed)))" and app.selected_person()?.name == "Cy"
+  expect shape_after([down, down, "m", up, "d", escape]) == "Ann(Bo Cy(Di Ed))"
+  expect screen_after([down, down, "m", down, "\r"]).contains("or by someone below them")
+}
+
+test "u undoes each change, even removing everyone" {
+  expect shape_after([down, down, "d"]) == "Ann(Bo Di Ed)"
+  expect screen_after(["ddddd"]).contains("Nobody is in the tree yet.")
+  (app, screen) = after_typing(plan_of(office), ["xoddddd", "uuuuuuu", "u"])
+  expect app.plan.value == plan_of(office) and screen.contains("There's nothing to undo.")
 }
 
 test "a name can be read at the bottom of a deep tree" {
