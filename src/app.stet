@@ -1,7 +1,7 @@
 // The state of the interface, and what the coordinator can do to it. There are no ports here.
 import ./cascade { Cascade }
 import ./edits { Refusal }
-import ./forms { PersonForm }
+import ./forms { PersonForm, TimingForm }
 import ./order
 import ./people { Id, Person }
 import ./tree { Plan }
@@ -12,6 +12,8 @@ pub type Mode =
   | moving(Person)  // The selection picks this person's new caller.
   | adding
   | editing
+  | noting_lists
+  | setting_times
   | listing_unreached
 
 // The plan before a change, and who was selected.
@@ -28,6 +30,9 @@ pub type App {
   pub selected: Size = 0,
   pub mode: Mode = :browsing,
   pub person_form: PersonForm = PersonForm {},
+  pub timing_form: TimingForm = TimingForm {},
+  // A position in `possible_holders`.
+  pub selected_holder: Size = 0,
   // What the last key did, or why it did nothing.
   pub notice: Text = "",
 }
@@ -106,6 +111,42 @@ pub fn App.submit_person(edit self) {
   }
 
   @mode = :browsing
+}
+
+pub fn App.start_setting_times(edit self) {
+  @timing_form = TimingForm.of_timing(@plan.timing)
+  @mode = :setting_times
+}
+
+pub fn App.submit_times(edit self) {
+  timing = @timing_form.timing() catch mistake {
+    @notice = mistake.message
+    return
+  }
+
+  @change(plan => plan.timing = timing)
+  @mode = :browsing
+}
+
+pub fn App.start_noting_lists(edit self) {
+  @selected_holder = 0
+  @mode = :noting_lists
+}
+
+// The rows of everyone but the selected person. Those above them come first, the nearest at the
+// top, since only they can inherit the calls.
+pub fn App.possible_holders(self) -> List<Size> {
+  var holders = Set<Size>(), current = @selected
+  while @cascade.rows[current].parent is some(above) {
+    holders.add(above)
+    current = above
+  }
+
+  for at in 0..@cascade.rows.size {
+    if at != @selected { holders.add(at) }
+  }
+
+  holders.keys()
 }
 
 pub fn App.remove_selected(edit self) {

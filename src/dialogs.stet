@@ -2,12 +2,15 @@
 import extra/term_ui as ui
 import ./app { App }
 import ./chart { bad, muted }
+import ./edits
 import ./wording
 
 pub fn show(edit app: App) {
   match app.mode {
     :browsing | :moving(_) => {}
     :adding | :editing => person_form(edit app)
+    :noting_lists => phone_list(edit app)
+    :setting_times => timing_form(edit app)
     :listing_unreached => unreached(edit app)
   }
 }
@@ -15,6 +18,11 @@ pub fn show(edit app: App) {
 fn footer(edit app: App, hint: Str) {
   ui.label(hint, style: muted)
   if ui.is_pressed(:escape) { app.mode = :browsing }
+}
+
+fn form_footer(edit app: App) {
+  ui.label(app.notice, style: bad)
+  footer(edit app, "Enter next field, then save  ↑↓ field  Esc cancel")
 }
 
 // Returns true at Enter.
@@ -46,8 +54,39 @@ fn person_form(edit app: App) {
       app.submit_person()
     }
 
-    ui.label(app.notice, style: bad)
-    footer(edit app, "Enter next field, then save  ↑↓ field  Esc cancel")
+    form_footer(edit app)
+  })
+}
+
+fn timing_form(edit app: App) {
+  ui.dialog("times", "How many minutes does a call take?", width: :fixed(64), () => {
+    if field("Answered", edit app.timing_form.answered) { ui.focus("No answer") }
+    if field("No answer", edit app.timing_form.missed) { app.submit_times() }
+    form_footer(edit app)
+  })
+}
+
+fn phone_list(edit app: App) {
+  owner = app.selected_person() else panic("this opens on a person")
+  holders = app.possible_holders()
+  title = "Who has {owner.name}'s phone list?"
+  ui.dialog("lists", title, width: :fixed(64), height: :percent(80), () => {
+    ui.text(
+      "It has the numbers of the people that {owner.name} calls. Whoever inherits those calls needs it.",
+      style: muted,
+    )
+    app.selected_holder = ui.list("holders", holders.size, app.selected_holder, at => {
+      holder = app.cascade.rows[holders[at]].person
+      ui.label("[{if owner.list_holders.has(holder.id) { "x" } else { " " }}] {holder.name}")
+    })
+
+    if holders.get(app.selected_holder) is some(row) and ui.is_pressed(:char(' ')) {
+      holder = app.cascade.rows[row].person.id
+      app.change(plan => edits.toggle_list(edit plan, owner.id, holder))
+    }
+
+    if ui.is_pressed(:enter) { app.mode = :browsing }
+    footer(edit app, "↑↓ choose  Space give or take back  Esc close")
   })
 }
 

@@ -1,11 +1,13 @@
 // What the coordinator types, and how it's checked.
 import ./edits { Details }
 import ./people { Language, Line, Name, Person }
+import ./tree { Minutes, Timing }
 import ./wording
 
 pub table Mistake | message: Str {
   no_name         | "Type a name."
   no_language     | "Type at least one language."
+  bad_minutes     | "Each time has to be a whole number from 1 to 999."
 }
 
 pub data PersonForm { name: Text = "", phone: Text = "", languages: Text = "" }
@@ -26,6 +28,21 @@ pub fn PersonForm.details(self) -> Details {
 
   if languages.is_empty() { fail Mistake.no_language }
   Details { name, phone: tidy(@phone), languages }
+}
+
+pub data TimingForm { answered: Text = "", missed: Text = "" }
+
+pub fn TimingForm.of_timing(timing: Timing) -> TimingForm {
+  TimingForm { answered: "{timing.answered}", missed: "{timing.missed}" }
+}
+
+pub fn TimingForm.timing(self) -> Timing {
+  Timing { answered: minutes(@answered), missed: minutes(@missed) }
+}
+
+fn minutes(typed: Str) -> Minutes {
+  number = tidy(typed).to_int() else fail Mistake.bad_minutes
+  Minutes.of(number) else fail Mistake.bad_minutes
 }
 
 // Leaves single spaces between words. It also drops the invisible direction marks that come with
@@ -56,6 +73,13 @@ test "a pasted number loses its direction marks" {
 
 expect PersonForm { name: " \u{200f}", languages: "Arabic" }.details() fails :no_name
 expect PersonForm { name: "Ann", languages: " , " }.details() fails :no_language
+
+test "a time is from 1 to 999 minutes" {
+  expect TimingForm { answered: " 999", missed: "1" }.timing()
+    == Timing { answered: 999, missed: 1 }
+  typed = each("", "0", "-1", "1000", "2.5", "99999999999999999999")
+  expect TimingForm { answered: typed, missed: "1" }.timing() fails :bad_minutes
+}
 
 test "whatever is typed is accepted or refused" (form: PersonForm) {
   _ = form.details() catch _ { return }

@@ -24,6 +24,8 @@ const tree_keys = [
   ("←→", "nest"),
   ("h", "to top"),
   ("[ ]", "call earlier, later"),
+  ("l", "phone list"),
+  ("t", "call times"),
   ("o", "auto-order"),
   ("x", "unreachable"),
   ("r", "reset marks"),
@@ -82,6 +84,8 @@ fn handle_keys(edit app: App) {
   if ui.is_pressed(:char('h')) { app.change_selected(edits.make_head) }
   if ui.is_pressed(:char('[')) { app.change_selected(edits.call_earlier) }
   if ui.is_pressed(:char(']')) { app.change_selected(edits.call_later) }
+  if ui.is_pressed(:char('l')) { app.start_noting_lists() }
+  if ui.is_pressed(:char('t')) { app.start_setting_times() }
   if ui.is_pressed(:char('o')) { app.order_calls() }
   if ui.is_pressed(:char('x')) { app.change_selected(edits.toggle_unreachable) }
   if ui.is_pressed(:char('r')) { app.change(edits.clear_marks) }

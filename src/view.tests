@@ -117,6 +117,26 @@ test "u undoes each change, even removing everyone" {
   expect app.plan.value == plan_of(office) and screen.contains("There's nothing to undo.")
 }
 
+test "l notes who has a phone list, which decides who can take over" {
+  screen = screen_after([down, down, "xl"])
+  expect screen.contains("[x] Ann") and screen.contains("[ ] Bo") and not screen.contains("] Cy")
+  expect screen_after([down, down, "xl ", escape, down, down])
+    .contains("Ann inherits the call, but has no phone list for Cy.")
+  expect screen_after([down, down, "xl  ", escape]).contains("3 of 5 hear")
+}
+
+test "those who could inherit a list are offered it first" {
+  (app, _) = after_typing(plan_of(office), [down, down, down])
+  expect app.possible_holders().map(at => app.cascade.rows[at].person.name)
+    == ["Cy", "Ann", "Bo", "Ed"]
+  expect after_typing(plan_of("Ann"), ["l "]).0.revision == 0
+}
+
+test "t sets how long calls take" {
+  expect screen_after(["t\x155\r\x152\r", down, "x"]).contains("4 of 5 hear within 17 min")
+  expect screen_after(["t\x150\r\r"]).contains("from 1 to 999")
+}
+
 test "a name can be read at the bottom of a deep tree" {
   outline = List.filled_by(40, at => "{"  ".repeat(at)}Person{at}").join("\n")
   expect after_typing(plan_of(outline), ["\x1b[F"]).1.contains("└ Person39")
