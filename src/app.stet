@@ -1,4 +1,5 @@
 // The state of the interface, and what the coordinator can do to it. There are no ports here.
+import ./cards
 import ./cascade { Cascade }
 import ./edits { Refusal }
 import ./forms { PersonForm, TimingForm }
@@ -15,6 +16,7 @@ pub type Mode =
   | noting_lists
   | setting_times
   | listing_unreached
+  | showing_card(lines: List<Text>)
 
 // The plan before a change, and who was selected.
 data Earlier { plan: Frozen<Plan>, selected: Id? }
@@ -33,6 +35,8 @@ pub type App {
   pub timing_form: TimingForm = TimingForm {},
   // A position in `possible_holders`.
   pub selected_holder: Size = 0,
+  // Asks main to write the cards.
+  pub wants_cards: Bool = false,
   // What the last key did, or why it did nothing.
   pub notice: Text = "",
 }
@@ -166,6 +170,10 @@ pub fn App.finish_moving(edit self, moved: Id) {
 pub fn App.stop_moving(edit self, moved: Id) {
   @select(moved)
   @mode = :browsing
+}
+
+pub fn App.show_card(edit self) {
+  @mode = :showing_card(cards.make(@plan.value)[@selected].lines())
 }
 
 pub fn App.order_calls(edit self) {

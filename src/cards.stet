@@ -7,7 +7,7 @@ import ./people { Person }
 import ./tree { Plan }
 
 // At ten characters to the inch, a card is about as wide as a pocket notebook.
-const card_columns = 40
+const card_columns = 44
 
 // This many lines fit on A4 and on Letter paper.
 const page_lines = 60
@@ -62,7 +62,7 @@ pub fn Card.lines(self) -> List<Text> {
   lines.push(
     if @steps.is_empty() { "You have nobody to call." } else { "Then call, in this order:" }
   )
-  add_steps(edit lines, @steps, "")
+  add_steps(edit lines, @steps)
   lines
 }
 
@@ -75,14 +75,17 @@ fn Card.incoming_call(self) -> List<Text> {
 }
 
 // An inherited call is numbered after the one that was missed, as in 2.1.
-fn add_steps(edit lines: List<Text>, steps: [Step], missed: Str) {
+fn add_steps(edit lines: List<Text>, steps: [Step], missed: Str = "", indent: Size = 0) {
   for at, step in steps {
     number = "{missed}{at + 1}."
-    label = "{if missed.is_empty() { "" } else { "   " }}{number} "
+    label = "{" ".repeat(indent)}{number} "
     under = " ".repeat(label.size)
-    name = step.person.name
     language = step.language else {
-      add_wrapped(edit lines, label, words("{name}: no shared language. Tell the coordinator."))
+      add_wrapped(
+        edit lines,
+        label,
+        words("{step.person.name}: no shared language. Tell the coordinator."),
+      )
       continue
     }
 
@@ -90,14 +93,10 @@ fn add_steps(edit lines: List<Text>, steps: [Step], missed: Str) {
     match step.if_no_answer {
       :carry_on => {}
       :take_over(inherited) => {
-        add_wrapped(edit lines, under, words("Only if {name} doesn't answer:"))
-        add_steps(edit lines, inherited, number)
+        add_wrapped(edit lines, under, words("Only if no answer, call:"))
+        add_steps(edit lines, inherited, number, indent + 3)
       }
-      :no_phone_list => add_wrapped(
-        edit lines,
-        under,
-        words("If no answer, tell the coordinator: you don't have their phone list."),
-      )
+      :no_phone_list => add_wrapped(edit lines, under, words("If no answer, tell the coordinator."))
     }
   }
 }

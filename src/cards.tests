@@ -22,15 +22,14 @@ test "a card has each call, and what to do if it's missed" {
 
     Then call, in this order:
     1. Bo, tel 555 101 (English)
-       Only if Bo doesn't answer:
+       Only if no answer, call:
        1.1. Cy, tel 555 102 (English)
-            Only if Cy doesn't answer:
-       1.1.1. Di, tel 555 103 (Arabic)
+            Only if no answer, call:
+          1.1.1. Di, tel 555 103 (Arabic)
        1.2. Ed: no shared language. Tell the
             coordinator.
     2. Flo, tel 555 105 (Arabic)
-       If no answer, tell the coordinator:
-       you don't have their phone list.
+       If no answer, tell the coordinator.
     """
 }
 
@@ -39,8 +38,8 @@ test "a card says who will call and when, whoever is marked today" {
     PHONE TREE
     Di, tel 555 103
 
-    If everyone answers, you'll hear by
-    minute 9 from Cy, tel 555 102
+    If everyone answers, you'll hear by minute 9
+    from Cy, tel 555 102
 
     You have nobody to call.
     """

@@ -12,6 +12,7 @@ pub fn show(edit app: App) {
     :noting_lists => phone_list(edit app)
     :setting_times => timing_form(edit app)
     :listing_unreached => unreached(edit app)
+    :showing_card(lines) => card(edit app, lines)
   }
 }
 
@@ -107,4 +108,11 @@ fn unreached(edit app: App) {
       footer(edit app, "↑↓ scroll  Esc close")
     },
   )
+}
+
+fn card(edit app: App, lines: [Text]) {
+  ui.dialog("card", "Pocket card", width: :fixed(52), height: :percent(90), () => {
+    ui.scroll_list("lines", lines.size, at => ui.text(lines[at]))
+    footer(edit app, "↑↓ scroll  Esc close")
+  })
 }

@@ -1,4 +1,4 @@
-// phonetree FILE
+// phonetree FILE [--cards OUT]
 //
 // Shows the calling tree that's in FILE, and saves each change to it.
 import cli
@@ -8,15 +8,19 @@ import system
 import terminal
 import extra/term_ui as ui
 import ./app { App }
+import ./cards
 import ./chart
 import ./plan_file { PlanFile }
 import ./saved
 import ./view
 
 // Plans and times a calling tree, which is kept in FILE.
-data Options { file: cli.File }
+data Options {
+  file: cli.File,
+  cards: cli.File?,  // where p writes the pocket cards (default: pocket-cards.txt)
+}
 
-Options is cli.Cli { file as "FILE" }
+Options is cli.Cli { file as "FILE", cards as "--cards OUT" }
 
 // How long the program has to finish after a signal such as SIGTERM.
 const time_to_stop = 5s
@@ -24,6 +28,7 @@ const time_to_stop = 5s
 data State {
   app: App,
   file: PlanFile,
+  cards_path: Path,
   // The revision of the plan that was last saved, or that `save_problem` is about.
   tried_revision: Int = 0,
   save_problem: Text? = none,
@@ -35,11 +40,25 @@ fn State.save(edit self) {
   @file.save(@app.plan.value) catch e { @save_problem = "{e.unquoted()}" }
 }
 
+// Returns what to tell the user.
+fn State.print_cards(self) -> Text {
+  all_cards = cards.make(@app.plan.value)
+  {
+    if io.is_same_file(@cards_path, @file.path) { return "The cards would overwrite the tree." }
+    io.save(@cards_path, cards.sheet(all_cards))
+  } catch e {
+    return "Can't write the cards: {e.unquoted()}"
+  }
+
+  "Wrote {all_cards.size.with_noun("card", "cards")} to {@cards_path.display()}, ready to print."
+}
+
 // The storm won't wait for a full disk, so the work goes on after a failed save. It's tried again
 // at the next change, and at the end.
 fn show(edit state: State) {
   view.show(edit state.app)
   if state.tried_revision != state.app.revision { state.save() }
+  if replace(edit state.app.wants_cards, false) { state.app.notice = state.print_cards() }
   if state.save_problem is some(problem) { ui.text("Not saved: {problem}", style: chart.bad) }
 }
 
@@ -68,7 +87,8 @@ fn main() -> u8 {
     }
   }
 
-  var state = State { app: App(plan), file }
+  cards_path: Path = if options.cards is some(out) { out.path() } else { "pocket-cards.txt" }
+  var state = State { app: App(plan), file, cards_path }
   ending = run_on_screen(edit state) catch e {
     return io.report(1, "phonetree: can't use the terminal: {e}")
   }

@@ -2,6 +2,7 @@
 import sockets { FakeSignals }
 import system { FakeDisk, FakeEnv, FakeLog, FakeStdin, FakeStdout }
 import unix { FakeTerminal }
+import extra/tui
 import ./samples { plan_of, shape }
 
 fn disk_with_tree() -> FakeDisk {
@@ -11,6 +12,14 @@ fn disk_with_tree() -> FakeDisk {
 }
 
 fn saved_shape() -> Text { shape(plan_file.open("tree.json").1) }
+
+// What the terminal showed just before the program gave it back. Only the cells that change are
+// sent, so this plays the output on an emulator.
+fn last_screen() -> Text {
+  var pane = tui.Pane.new(80, 24, 0)
+  _ = pane.push(Stdout.out.cut_bytes("\x1b[?1049l").0)
+  pane.frame(0).text()
+}
 
 with Env = FakeEnv { vars: Map(), arguments: ["tree.json"] },
   Fs, Disk, FileInfo, FileControl = disk_with_tree(),
@@ -62,5 +71,30 @@ test "a tree that can't be saved is printed at the end" {
   Stdin.after(1s, "x")
   Stdin.after(2s, "q")
   expect main() == 1 and saved_shape() == "Ann(Bo Cy(Di))"
-  expect Stdout.out.contains("Not saved") and Stdout.out.contains(`"is_unreachable": true`)
+  expect last_screen().contains("Not saved") and Stdout.out.contains(`"is_unreachable": true`)
+}
+
+test "p writes a card for everyone" {
+  run_as_written()
+  Stdin.after(1s, "p")
+  Stdin.after(2s, "q")
+  expect main() == 0 and last_screen().contains("Wrote 4 cards to pocket-cards.txt")
+  expect io.read_text("pocket-cards.txt").count("PHONE TREE") == 4
+}
+
+test "the cards never overwrite the tree" {
+  run_as_written()
+  Env.arguments = ["tree.json", "--cards", "./tree.json"]
+  Stdin.after(1s, "p")
+  Stdin.after(2s, "q")
+  expect main() == 0 and last_screen().contains("would overwrite the tree")
+  expect saved_shape() == "Ann(Bo Cy(Di))"
+}
+
+test "it says so if the cards can't be written" {
+  run_as_written()
+  Fs.free_bytes = 0
+  Stdin.after(1s, "p")
+  Stdin.after(2s, "q")
+  expect main() == 0 and last_screen().contains("Can't write the cards")
 }

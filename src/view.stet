@@ -22,7 +22,7 @@ const tree_keys = [
   ("d", "remove"),
   ("m", "move"),
   ("←→", "nest"),
-  ("h", "to top"),
+  ("h", "put at top"),
   ("[ ]", "call earlier, later"),
   ("l", "phone list"),
   ("t", "call times"),
@@ -30,6 +30,8 @@ const tree_keys = [
   ("x", "unreachable"),
   ("r", "reset marks"),
   ("n", "not reached"),
+  ("c", "card"),
+  ("p", "print cards"),
   ("u", "undo"),
   ("q", "quit"),
 ]
@@ -90,6 +92,8 @@ fn handle_keys(edit app: App) {
   if ui.is_pressed(:char('x')) { app.change_selected(edits.toggle_unreachable) }
   if ui.is_pressed(:char('r')) { app.change(edits.clear_marks) }
   if ui.is_pressed(:char('n')) { app.mode = :listing_unreached }
+  if ui.is_pressed(:char('c')) { app.show_card() }
+  if ui.is_pressed(:char('p')) { app.wants_cards = true }
 }
 
 fn title_line(app: App) {

@@ -137,6 +137,10 @@ test "t sets how long calls take" {
   expect screen_after(["t\x150\r\r"]).contains("from 1 to 999")
 }
 
+test "c shows the selected person's card" {
+  expect screen_after([down, down, "c"]).contains("1. Di, tel 555 103 (English)")
+}
+
 test "a name can be read at the bottom of a deep tree" {
   outline = List.filled_by(40, at => "{"  ".repeat(at)}Person{at}").join("\n")
   expect after_typing(plan_of(outline), ["\x1b[F"]).1.contains("└ Person39")
