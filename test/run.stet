@@ -1,7 +1,7 @@
-// Types into the built program, PROGRAM, on a terminal of its own, and checks what it draws.
-//
-// Keep this to starting, a key or two and quitting. Test whole screens with a ui.Session.
+// Types into the built program, PROGRAM, on a terminal of its own, and checks what it draws and
+// writes.
 import exec
+import io
 import net
 import settings
 import tasks
@@ -10,12 +10,13 @@ import extra/tui
 // Plays the program's output on `screen`, which is a terminal emulator, until that shows `text`.
 fn wait_for(terminal: net.Conn, edit screen: tui.Pane, text: Str) {
   while not screen.frame(0).text().contains(text) {
-    output = tasks.limit_waits(10s, () => terminal.next()) catch _ { none }
+    output = tasks.limit_waits(60s, () => terminal.next()) catch _ { none }
     _ = screen.push(output else panic("it didn't show {text}, but {screen.frame(0).text()}"))
   }
 }
 
-fn main() {
+// Runs the program on tree.json. Each step is some keys, and what the screen then has to show.
+fn play(steps: [(Str, Str)]) {
   program = settings.program("PROGRAM") else panic("PROGRAM isn't set")
   options = exec.Start {
     input: :terminal,
@@ -28,10 +29,62 @@ fn main() {
   :started(child) = exec.start("{program} tree.json", options) else panic("it didn't start")
   terminal = Exec.stream(child, :input) else panic("it has no terminal")
   var screen = tui.Pane.new(80, 24, 0)
-  wait_for(terminal, edit screen, "Nobody is in the tree yet")
+  wait_for(terminal, edit screen, "Phone tree")
+  for (keys, expected) in steps {
+    terminal.add(keys.bytes)
+    wait_for(terminal, edit screen, expected)
+  }
+
   terminal.add("q".bytes)
 
   // Read to the end, since it can't end while the terminal's buffer is full.
-  while tasks.limit_waits(10s, () => terminal.next()) is not none {}
+  while tasks.limit_waits(60s, () => terminal.next()) is not none {}
   if not exec.wait_for_end(child) is :exited(0) { panic("it didn't end cleanly") }
+}
+
+fn check_cards(expected: Int) {
+  found = io.read_text("pocket-cards.txt").count("PHONE TREE")
+  if found != expected { panic("there are {found} cards, and not {expected}") }
+}
+
+// A tree is typed in, and is still there when the program starts again.
+fn small_office() {
+  play([
+    ("aRania\r555 01\rArabic, English\r", "Added Rania."),
+    ("aهدى\r555 02\rArabic\r", "All 2 hear within 3 min"),
+    ("aTom\r555 03\rEnglish\r", "All 3 hear within 6 min"),
+    ("\x1b[FaMaria\r555 04\rEnglish\r", "All 4 hear within 9 min"),
+    ("o", "All 4 hear within 6 min"),
+  ])
+  play([("\x1b[Bx", "Not reached (1): Tom"), ("p", "Wrote 4 cards")])
+  check_cards(4)
+}
+
+const large_size = 5000
+
+// Everyone calls the next `width` people who haven't a caller yet.
+fn large_office(width: Int, minutes: Int) {
+  staff = List.filled_by(large_size, id => {
+    caller = if id == 0 { "null" } else { "{(id - 1) / width}" }
+    holders = if id == 0 { "" } else { caller }
+    "\{\"id\":{id},\"name\":\"P{id}\",\"languages\":[\"Arabic\"],\"caller\":{caller},\"list_holders\":[{holders}]}"
+  })
+
+  io.save(
+    "tree.json",
+    "\{\"call_minutes\":3,\"no_answer_minutes\":1,\"people\":[{staff.join(",")}]}",
+  )
+  play([
+    ("o", "takes {minutes} min"),
+    ("\x1b[Fx", "Not reached (1)"),
+    ("d", "All {large_size - 1} hear"),
+    ("up", "Wrote {large_size.with_commas()} cards"),
+  ])
+  check_cards(large_size)
+}
+
+fn main() {
+  small_office()
+  large_office(1, 3 * (large_size - 1))
+  large_office(large_size, 3 * (large_size - 1))
 }
