@@ -81,3 +81,8 @@ test "ordering twice changes nothing more" (draws: List<Draw>) {
   once = ordered(drawn_plan(draws))
   expect ordered(once) == once
 }
+
+test "the order doesn't depend on who is marked" (draws: List<Draw>) {
+  unmarked = draws.map(draw => Draw { ..draw, is_unreachable: false })
+  expect shape(ordered(drawn_plan(draws))) == shape(ordered(drawn_plan(unmarked)))
+}

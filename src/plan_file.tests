@@ -1,6 +1,9 @@
 import sim
 import system { FakeDisk }
+import tasks
+import ./people { Id, Person }
 import ./samples { plan_of, shape }
+import ./tree { Branch }
 
 with Fs, Disk, FileInfo, FileControl = FakeDisk.new()
 
@@ -33,4 +36,24 @@ test "a failing disk leaves a whole plan, and a later save works" {
   expect ["Ann", "Bo", "Cy"].has(shape_on_disk())
   file.save(plan_of("Di"))
   expect shape_on_disk() == "Di"
+}
+
+// Opens the file, and adds one person to what it holds. Returns whether that was saved.
+fn add_and_save(name: Str) -> Bool {
+  var (file, plan) = open("tree.json") catch _ { return false }
+  edit head = plan.head else panic("the file has a head")
+  added = plan_of(name).head else panic("so does the outline")
+  head.calls.push(Branch { person: Person { ..added.person, id: Id(head.calls.size + 2) } })
+  file.save(plan) catch _ { return false }
+  true
+}
+
+test "when several copies save at once, none that succeeds is overwritten" {
+  var file = open("tree.json").0
+  file.save(plan_of("Ann"))
+  names: List<Text> = ["Bo", "Cy", "Di"]
+  were_saved = simulate(() => tasks.map(names, name => add_and_save(name)))
+  for at, name in names {
+    if were_saved[at] { expect shape_on_disk().contains(name) }
+  }
 }
