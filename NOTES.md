@@ -26,3 +26,22 @@
 6. Everyone gets a pocket card, and following the cards gives the calls that the screen shows.
 7. The tree isn't lost: rearranging it drops nobody, and saving never overwrites a file that the
    program couldn't read or that someone else has changed.
+
+## Other rules
+- A person hears at the end of their call. The finish is when the last person hears, even if a
+  missed call comes later.
+- A call takes 3 minutes and a missed one 1, until the coordinator sets them, from 1 to 999 each.
+- A call that can't be made, for want of a language or a phone list, takes no time.
+- Everyone needs a name and at least one language. The number may be blank, which leaves a gap on
+  the cards and doesn't affect the times. Two people may have the same name.
+- Languages match by their names, ignoring case. "Arabic" and "العربية" are different languages.
+- Automatic ordering ignores the marks and leaves them in place. Where two branches take equally
+  long, it keeps the coordinator's order.
+- Someone who's moved to a new caller leaves their phone list with the old one too.
+- If the person at the top is removed, their first call takes over, and makes their other calls
+  first. If someone else is put at the top, the old head becomes their first call.
+- The cards ignore the marks. A card has the numbers for inherited calls only if its holder has
+  that phone list.
+- Marks are saved with the tree. Undo goes back as far as the start of the run.
+- If a save fails, or something else has changed the file, the screen says so and the work goes on.
+  If it still can't be saved at the end, the tree is printed as JSON and the exit code is 1.
