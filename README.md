@@ -10,7 +10,7 @@ for everyone.
     tmp/main office.json
 
 That opens a made-up office of 15. Press `o`, and the time to reach everyone falls from 27 minutes
-to 18. Then press Down and `x`, to see Rania take over Layla's calls. To start your own tree, name
+to 15. Then press Down and `x`, to see Rania take over Layla's calls. To start your own tree, name
 a file that doesn't exist yet. Each change is saved to it at once.
 
 | Key | What it does |
