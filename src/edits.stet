@@ -1,8 +1,8 @@
 // The changes that the coordinator can make to the tree. Every Id has to be of someone in it.
-import ./people { Id, Language, Line, Name, Person }
+import ./people { Id, Languages, Line, Name, Person }
 import ./tree { Branch, Plan }
 
-pub data Details { name: Name, phone: Line, languages: List<Language> }
+pub data Details { name: Name, phone: Line, languages: Languages }
 
 // A change that's refused leaves the tree as it was.
 pub table Refusal | message: Str {

@@ -1,4 +1,5 @@
 import ./cascade { Cascade }
+import ./people { Language }
 import ./samples { Draw, drawn_plan, plan_of, shape }
 
 const office = "Ann\n  Bo\n    Cy\n    Di\n  Ed\n    Flo"

@@ -1,6 +1,6 @@
 // What the coordinator types, and how it's checked.
 import ./edits { Details }
-import ./people { Language, Line, Name, Person }
+import ./people { Language, Languages, Line, Name, Person }
 import ./tree { Minutes, Timing }
 import ./wording
 
@@ -26,8 +26,8 @@ pub fn PersonForm.details(self) -> Details {
     if not languages.any(known => known.key == language.key) { languages.push(language) }
   }
 
-  if languages.is_empty() { fail Mistake.no_language }
-  Details { name, phone: tidy(@phone), languages }
+  spoken = Languages.of(languages) else fail Mistake.no_language
+  Details { name, phone: tidy(@phone), languages: spoken }
 }
 
 pub data TimingForm { answered: Text = "", missed: Text = "" }

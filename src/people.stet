@@ -14,11 +14,13 @@ pub type Language { pub readonly name: Name, pub readonly key: Text }
 
 pub fn Language.new(take name: Name) -> Language { Language { key: unicode.name_key(name), name } }
 
+pub type Languages = List<Language> where not it.is_empty()
+
 pub data Person {
   id: Id,
   name: Name,
   phone: Line = "",
-  languages: List<Language>,
+  languages: Languages,
   // Who has this person's phone list, which is the numbers of the people that this person calls.
   list_holders: List<Id> = [],
   is_unreachable: Bool = false,

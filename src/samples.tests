@@ -14,7 +14,14 @@ fn indent(line: Str) -> Int { line.size - line.trim_start().size }
 
 fn branch_at(lines: [Str], at: Size, caller: Id?) -> Branch {
   words = lines[at].words().list()
-  var person = Person { id: Id(at + 1), name: words[0], phone: "555 {100 + at}", languages: [] }
+  var person = Person {
+    id: Id(at + 1),
+    name: words[0],
+    phone: "555 {100 + at}",
+    languages: [Language("Arabic")],
+  }
+
+  var spoken = List<Language>()
   if caller is some(id) and not words.has("-") { person.list_holders.push(id) }
   for word in words[1..] {
     if word == "!" {
@@ -23,11 +30,11 @@ fn branch_at(lines: [Str], at: Size, caller: Id?) -> Branch {
       row = lines.find_where(line => line.words().first() == holder) else panic("no {holder}")
       person.list_holders.push(Id(row + 1))
     } else if word != "-" {
-      person.languages.push(Language(word))
+      spoken.push(Language(word))
     }
   }
 
-  if person.languages.is_empty() { person.languages.push(Language("Arabic")) }
+  if not spoken.is_empty() { person.languages = spoken }
 
   var calls = List<Branch>()
   for next in at + 1..lines.size {

@@ -1,6 +1,6 @@
 // The plan as JSON. It's a flat list, so that a person can read it and no tree is too deep for it.
 import json { Json }
-import ./people { Id, Language, Line, Name, Person }
+import ./people { Id, Language, Languages, Line, Name, Person }
 import ./tree { Branch, Minutes, Plan, Timing }
 
 data SavedPlan { call_minutes: Minutes, no_answer_minutes: Minutes, people: List<SavedPerson> }
@@ -86,11 +86,13 @@ fn check_ids(staff: [SavedPerson]) {
 }
 
 fn nest(entry: SavedPerson, edit lists: Map<Int, List<SavedPerson>>) -> Branch {
+  languages = Languages.of(entry.languages.map(name => Language(name)))
+    else fail Damaged { why: "{entry.name} (id {entry.id}) needs at least one language" }
   person = Person {
     id: Id(entry.id),
     name: entry.name,
     phone: entry.phone,
-    languages: entry.languages.map(name => Language(name)),
+    languages,
     list_holders: Set.of(entry.list_holders).map(holder => Id(holder)),
     is_unreachable: entry.is_unreachable,
   }

@@ -41,3 +41,9 @@ test "so is one with a bad value, or a field that a save would erase" {
   expect complaint(file_of([ann]).replace("3", "0")).contains("call_minutes")
   expect complaint(file_of([`"id":1,"name":"Ann","email":"x"`])).contains("isn't known")
 }
+
+test "so is one in which someone has no language" {
+  file = file_of([ann, `"id":2,"name":"Bo","caller":1`])
+  expect complaint(file.replace(`["Arabic"]`, "[]")) == "Ann (id 1) needs at least one language"
+  expect complaint(file.replace(`["Arabic"]}]`, "[]}]")) == "Bo (id 2) needs at least one language"
+}
