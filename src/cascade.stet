@@ -1,7 +1,10 @@
 // Works out when each person hears the news, or why they don't. Times are minutes after the head of
 // the tree has it.
 import ./people { Person, can_talk }
-import ./tree { Branch, Plan, Timing, all_answer, calls_made, everyone, list_rounds, rounds }
+import ./tree {
+  Branch, Plan, Timing, all_answer, calls_made, everyone, list_parents, list_rounds, parents,
+  rounds,
+}
 
 // `caller` is a row of the cascade.
 pub data Call { caller: Size, start: Int, end: Int }
@@ -113,10 +116,16 @@ spec fn falls_to(rows: [Row], row: Row, caller: Int) -> Bool {
   }
 }
 
+spec fn parent_rows(rows: [Row]) -> [Int?] { rows.map(row => row.parent) }
+
 pub fn Cascade.new(plan: Plan) -> Cascade {
   // Everyone in the tree has a row.
   claim result.rows.map(row => row.person)
     == if plan.head is some(head) { everyone(head) } else { [] }
+
+  // Each is on the list that the plan puts them on.
+  claim if plan.head is some(head) { parent_rows(result.rows) == parents(head, 0, none) }
+  claim result.timing == plan.timing
   claim if plan.head is some(head) and all_answer(head) {
     result.finish == plan.timing.answered * rounds(head)
   }
@@ -144,6 +153,7 @@ fn Cascade.add_branch(edit self, branch: Branch, parent: Size?) {
   spec top = (old @rows).size
   claim @timing == old @timing and @rows.size > top and @rows[..top] == old @rows
   claim @rows.map(row => row.person) == (old @rows).map(row => row.person) + everyone(branch)
+  claim parent_rows(@rows) == parent_rows(old @rows) + parents(branch, top, parent)
   claim @rows[top].person == branch.person and @rows[top].parent == parent
   claim if all_answer(branch) and @rows[top].outcome is :called(call) {
     call.end == (old @free_at)[call.caller] + @timing.answered
@@ -159,6 +169,8 @@ fn Cascade.add_branch(edit self, branch: Branch, parent: Size?) {
       == (old @rows).map(row => row.person)
         + [branch.person]
         + branch.calls[..done].flat_map(each => everyone(each))
+    invariant parent_rows(@rows)
+      == parent_rows(old @rows) + [parent] + list_parents(branch.calls[..done], at)
     invariant if all_answer(branch) {
       adds_time(old self, self, added.rows[at], list_rounds(branch.person, branch.calls[..done]))
     }

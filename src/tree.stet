@@ -16,6 +16,18 @@ pub spec fn everyone(branch: Branch) -> [Person] {
   [branch.person] + branch.calls.flat_map(below => everyone(below))
 }
 
+// For each person in `everyone(branch)`, the place in the outline of the person whose list they're
+// on. The branch itself is at `top`, on the list of `parent`.
+pub spec fn parents(branch: Branch, top: Int, parent: Int?) -> [Int?] {
+  [parent] + list_parents(branch.calls, top)
+}
+
+pub spec fn list_parents(calls: [Branch], owner: Int) -> [Int?] {
+  if calls.size == 0 { return [] }
+  before = list_parents(calls[..calls.size - 1], owner)
+  before + parents(calls[calls.size - 1], owner + 1 + before.size, owner)
+}
+
 pub spec fn all_answer(branch: Branch) -> Bool {
   not branch.person.is_unreachable and every below in branch.calls { all_answer(below) }
 }
