@@ -22,6 +22,12 @@ pub type Outcome =
 pub data Row { person: Person, parent: Size?, outcome: Outcome }
 
 pub fn Row.heard_at(self) -> Int? {
+  // The cascade's claims use this too, so they'd share a slip in it.
+  claim (result is not none) == (not @person.is_unreachable and @outcome is :first | :called(_))
+  claim if result is some(minute) {
+    minute == if @outcome is :called(call) { call.end } else { 0 }
+  }
+
   if @person.is_unreachable { return none }
   match @outcome {
     :first => 0
@@ -56,6 +62,19 @@ pub type Cascade {
     if row.outcome is :called(call) { is_possible(@rows, row, call) }
   }
 
+  // A call takes the time that was set for an answered one, or for a missed one.
+  claim every row in @rows {
+    if row.outcome is :called(call) {
+      call.end - call.start
+        == if row.person.is_unreachable { @timing.missed } else { @timing.answered }
+    }
+  }
+
+  // Nobody waits: a call starts as its caller hears, or as their call before it ends.
+  claim every at, row in @rows {
+    if row.outcome is :called(call) { comes_free(@rows, at, call.caller, call.start) }
+  }
+
   // Each call falls to the right person, and is made unless something stands in its way.
   claim every row in @rows { is_handled(@rows, row) }
 
@@ -65,12 +84,15 @@ pub type Cascade {
   }
   claim @finish == 0 or any row in @rows { row.heard_at() == @finish }
 
-  // Nobody is free before they've heard, or during a call.
+  // Nobody is free before they've heard, or during a call, and they're free straight afterwards.
   claim every at, row in @rows {
     if row.heard_at() is some(minute) { minute <= @free_at[at] }
   }
   claim every row in @rows {
     if row.outcome is :called(call) { call.end <= @free_at[call.caller] }
+  }
+  claim every at, row in @rows {
+    if row.heard_at() is not none { comes_free(@rows, @rows.size, at, @free_at[at]) }
   }
 
 spec fn refers_up(row: Row, at: Int) -> Bool {
@@ -93,6 +115,13 @@ spec fn has_number(rows: [Row], caller: Int, row: Row) -> Bool {
   0 <= caller < rows.size
     and owner < rows.size
     and (caller == owner or rows[owner].person.list_holders.has(rows[caller].person.id))
+}
+
+// At `minute`, `caller` hears, or ends a call to someone in the first `count` rows.
+spec fn comes_free(rows: [Row], count: Int, caller: Int, minute: Int) -> Bool {
+  rows.get(caller)?.heard_at() == minute or any at, row in rows {
+    at < count and row.outcome is :called(call) and call.caller == caller and call.end == minute
+  }
 }
 
 spec fn is_handled(rows: [Row], row: Row) -> Bool {
@@ -137,6 +166,7 @@ pub fn Cascade.new(plan: Plan) -> Cascade {
 
 // The rows of everyone who doesn't hear.
 pub fn Cascade.unreached(self) -> List<Row> {
+  claim every row in result { @rows.has(row) }
   claim every row in @rows {
     result.has(row) == (row.person.is_unreachable or row.outcome is :blocked(_, _) | :cut_off)
   }
