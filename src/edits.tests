@@ -1,6 +1,6 @@
-import ./cascade { Cascade }
 import ./people { Language }
 import ./samples { Draw, drawn_plan, plan_of, shape }
+import ./tree { Timing }
 
 const office = "Ann\n  Bo\n    Cy\n    Di\n  Ed\n    Flo"
 const ann = Id(1)
@@ -71,41 +71,227 @@ test "a phone list is given and taken back" {
   expect branch_of(plan, cy).person.list_holders == [ann]
 }
 
-type Step = added | removed | under(u8) | inward | outward | earlier | later | to_head
-
-fn people_in(plan: Plan) -> List<(Int, Text)> {
-  Cascade(plan).rows.map(row => (Int(row.person.id), "{row.person.name}")).sorted()
+test "correcting someone's details keeps their mark, and who has their phone list" {
+  var plan = plan_of("Ann\n  Bo !\n    Cy")
+  set_details(edit plan, bo, Details { name: "Bob", phone: "9", languages: [Language("Urdu")] })
+  expect branch_of(plan, bo).person == Person {
+    id: bo,
+    name: "Bob",
+    phone: "9",
+    languages: [Language("Urdu")],
+    list_holders: [ann],
+    is_unreachable: true,
+  }
 }
 
-test "no change loses or repeats anyone" (draws: List<Draw>, steps: List<(Step, u8)>) {
-  var plan = drawn_plan(draws)
-  var expected = people_in(plan)
-  for (step, pick) in steps {
-    if expected.is_empty() { break }
-    id = Id(expected[pick % expected.size].0)
-    before = plan
-    {
-      match step {
-        :added => {
-          fresh = Int(add(edit plan, id, newcomer()))
-          expect not expected.any(((used, _)) => used == fresh)
-          expected.push((fresh, "Gus"))
-        }
-        :removed => {
-          remove(edit plan, id)
-          expected.retain(((other, _)) => Id(other) != id)
-        }
-        :under(other) => move_under(edit plan, id, Id(expected[other % expected.size].0))
-        :inward => move_in(edit plan, id)
-        :outward => move_out(edit plan, id)
-        :earlier => call_earlier(edit plan, id)
-        :later => call_later(edit plan, id)
-        :to_head => make_head(edit plan, id)
-      }
-    } catch _ {
-      expect plan == before
+test "a new head can take over the old head's calls" {
+  var plan = plan_of(office)
+  make_head(edit plan, ed)
+  expect branch_of(plan, ann).person.list_holders == [ed]
+}
+
+// A model of the edits, written from README.md and NOTES.md. It's a flat table, with all that the
+// plan says about each person.
+data Entry {
+  details: Details,
+  is_marked: Bool = false,
+  holders: Set<Id> = Set(),
+  calls: List<Id> = [],
+}
+
+data Model { head: Id?, staff: Map<Id, Entry>, timing: Timing }
+
+fn model_of(plan: Plan) -> Model {
+  var staff = Map<Id, Entry>(), waiting = List<Branch>()
+  if plan.head is some(head) { waiting.push(head) }
+  while waiting.pop() is some(branch) {
+    Person { id, name, phone, languages, list_holders, is_unreachable } = branch.person
+    expect not staff.has(id) and Set.of(list_holders).size == list_holders.size
+    staff[id] = Entry {
+      details: Details { name, phone, languages },
+      is_marked: is_unreachable,
+      holders: Set.of(list_holders),
+      calls: branch.calls.map(below => below.person.id),
     }
 
-    expect people_in(plan) == expected.sorted()
+    waiting.extend(branch.calls)
+  }
+
+  Model { head: plan.head?.person.id, staff, timing: plan.timing }
+}
+
+fn Model.entry(self, id: Id) -> edit Entry { @staff.get(id) else panic("nobody has that id") }
+
+// Whose list the person is on, and where.
+fn Model.place(self, id: Id) -> (Id, Size) {
+  for caller, entry in @staff {
+    if entry.calls.find(id) is some(at) { return (caller, at) }
+  }
+
+  fail Refusal.is_head
+}
+
+fn Model.is_within(self, top: Id, id: Id) -> Bool {
+  id == top or @entry(top).calls.any(below => @is_within(below, id))
+}
+
+fn Model.take_off_list(edit self, id: Id) {
+  for _, edit entry in @staff { entry.calls.retain(below => below != id) }
+}
+
+fn Model.put(edit self, id: Id, caller: Id, at: Size) {
+  @entry(caller).calls.insert(at, id)
+  @entry(id).holders.add(caller)
+}
+
+fn Model.put_last(edit self, id: Id, caller: Id) {
+  @take_off_list(id)
+  @put(id, caller, @entry(caller).calls.size)
+}
+
+fn Model.remove(edit self, id: Id) {
+  var orphans = copy @entry(id).calls
+  if @head == id {
+    @head = orphans.first()
+    for at, orphan in orphans {
+      if at > 0 { @put(orphan, orphans[0], at - 1) }
+    }
+  } else {
+    (caller, place) = @place(id)
+    @take_off_list(id)
+    for at, orphan in orphans { @put(orphan, caller, place + at) }
+  }
+
+  _ = @staff.swap_remove(id)
+  for _, edit entry in @staff { _ = entry.holders.swap_remove(id) }
+}
+
+type Step =
+  | added
+  | corrected
+  | marked
+  | cleared
+  | list_noted
+  | removed
+  | under
+  | inward
+  | outward
+  | earlier
+  | later
+  | to_head
+
+// `other` is the second person, if the step needs one. A newcomer gets the id `fresh`.
+fn Model.take_step(edit self, step: Step, id: Id, other: Id, fresh: Id) {
+  match step {
+    :added => {
+      expect not @staff.has(fresh)
+      @staff[fresh] = Entry { details: newcomer() }
+      @put_last(fresh, id)
+    }
+    :corrected => @entry(id).details = newcomer()
+    :marked => @entry(id).is_marked = not @entry(id).is_marked
+    :cleared => for _, edit entry in @staff { entry.is_marked = false }
+    :list_noted => if not @entry(id).holders.add(other) {
+      _ = @entry(id).holders.swap_remove(other)
+    }
+    :removed => @remove(id)
+    :under => {
+      if @is_within(id, other) { fail Refusal.own_branch }
+      @put_last(id, other)
+    }
+    :inward => {
+      (caller, at) = @place(id)
+      @put_last(id, @entry(caller).calls.get(at - 1) else fail Refusal.nobody_before)
+    }
+    :outward => {
+      (caller, _) = @place(id)
+      if @head == caller { fail Refusal.called_by_head }
+      (above, at) = @place(caller)
+      @take_off_list(id)
+      @put(id, above, at + 1)
+    }
+    :earlier => {
+      (caller, at) = @place(id)
+      if at == 0 { fail Refusal.already_first }
+      @take_off_list(id)
+      @entry(caller).calls.insert(at - 1, id)
+    }
+    :later => {
+      (caller, at) = @place(id)
+      if @entry(caller).calls.last() == id { fail Refusal.already_last }
+      @take_off_list(id)
+      @entry(caller).calls.insert(at + 1, id)
+    }
+    :to_head => {
+      old_head = @head else panic("there's someone in the tree")
+      if old_head == id { fail Refusal.is_head }
+      @take_off_list(id)
+      @put(old_head, id, 0)
+      @head = id
+    }
+  }
+}
+
+fn refusal_of(attempt: fn() fails Refusal) -> Refusal? {
+  attempt() catch refusal { return refusal }
+  none
+}
+
+// Takes the step in both, and expects the same refusal or the same result.
+fn compare(edit plan: Plan, edit model: Model, step: Step, id: Id, other: Id) {
+  var fresh = id
+  refusal = refusal_of(() => match step {
+    :added => fresh = add(edit plan, id, newcomer())
+    :corrected => set_details(edit plan, id, newcomer())
+    :marked => toggle_unreachable(edit plan, id)
+    :cleared => clear_marks(edit plan)
+    :list_noted => toggle_list(edit plan, id, other)
+    :removed => remove(edit plan, id)
+    :under => move_under(edit plan, id, other)
+    :inward => move_in(edit plan, id)
+    :outward => move_out(edit plan, id)
+    :earlier => call_earlier(edit plan, id)
+    :later => call_later(edit plan, id)
+    :to_head => make_head(edit plan, id)
+  })
+
+  expect refusal == refusal_of(() => model.take_step(step, id, other, fresh))
+  expect model_of(plan) == model
+}
+
+test "no change loses or repeats anyone, or alters more than the model does" (
+  draws: List<Draw>,
+  timing: Timing,
+  steps: List<(Step, u8, u8)>,
+) {
+  var plan = drawn_plan(draws, timing)
+  var model = model_of(plan)
+  for (step, first, second) in steps {
+    ids = model.staff.keys()
+    if ids.is_empty() { break }
+    compare(edit plan, edit model, step, ids[first % ids.size], ids[second % ids.size])
+  }
+}
+
+test "every change to every pair in one office agrees with the model" {
+  start = plan_of("""
+    Ann ! +Flo
+      Bo - English
+        Cy ! +Ann
+          Di +Bo +Ann
+        Ed - French Arabic
+        Flo
+      Hal !
+        Ivy +Ed
+      Jo
+    """)
+  ids = model_of(start).staff.keys()
+  for step in Step.all {
+    for id in ids {
+      for other in ids {
+        var plan = copy start, model = model_of(start)
+        compare(edit plan, edit model, step, id, other)
+      }
+    }
   }
 }
