@@ -14,15 +14,44 @@ pub table Refusal | message: Str {
   nobody_before   | "There's nobody before them on the list to put them under."
 }
 
+// Whether two records are of the same person, with the same details and mark. Who has their phone
+// list is left out, since a move changes that.
+pub spec fn is_same(a: Person, b: Person) -> Bool {
+  Person { ..a, list_holders: [] } == Person { ..b, list_holders: [] }
+}
+
+// How many times a person is in the tree.
+pub spec fn times_in(plan: Plan, who: Person) -> Int {
+  if plan.head is some(head) { times_in_branch(head, who) } else { 0 }
+}
+
+pub spec fn times_in_branch(branch: Branch, who: Person) -> Int {
+  (if is_same(branch.person, who) { 1 } else { 0 })
+    + branch.calls.sum(below => times_in_branch(below, who))
+}
+
+// Nobody is lost, repeated or altered.
+pub spec fn same_staff(a: Plan, b: Plan) -> Bool {
+  every who: Person { times_in(a, who) == times_in(b, who) }
+}
+
+pub spec fn new_person(id: Id, details: Details) -> Person {
+  Person { id, name: details.name, phone: details.phone, languages: details.languages }
+}
+
 // Adds a person at the end of the caller's list. With no caller, they're the first in the tree.
 pub fn add(edit plan: Plan, caller: Id?, details: Details) -> Id {
   require (caller is none) == (plan.head is none)
+  claim every who: Person {
+    times_in(plan, who)
+      == times_in(old plan, who) + if is_same(who, new_person(result, details)) { 1 } else { 0 }
+  }
 
   id = unused_id(plan)
   Details { name, phone, languages } = details
   added = Branch { person: Person { id, name, phone, languages } }
   if caller is some(above) {
-    change(edit plan, above, branch => adopt(edit branch, branch.calls.size, added))
+    adopt(edit plan, end_of_list(plan, above), added)
   } else {
     plan.head = added
   }
@@ -32,39 +61,43 @@ pub fn add(edit plan: Plan, caller: Id?, details: Details) -> Id {
 
 pub fn set_details(edit plan: Plan, id: Id, details: Details) {
   Details { name, phone, languages } = details
-  change(edit plan, id, branch => branch.person = Person {
-    ..branch.person,
-    name,
-    phone,
-    languages,
-  })
+  change(edit plan, id, person => person = Person { ..person, name, phone, languages })
 }
 
 pub fn toggle_unreachable(edit plan: Plan, id: Id) {
-  change(edit plan, id, branch => branch.person.is_unreachable = not branch.person.is_unreachable)
+  change(edit plan, id, person => person.is_unreachable = not person.is_unreachable)
 }
 
 pub fn clear_marks(edit plan: Plan) {
-  change_everyone(edit plan, person => person.is_unreachable = false)
+  if edit plan.head is some(head) { unmark(edit head) }
+}
+
+fn unmark(edit branch: Branch) {
+  branch.person.is_unreachable = false
+  for edit below in branch.calls { unmark(edit below) }
 }
 
 // Notes whether `holder` has the phone list of `owner`.
 pub fn toggle_list(edit plan: Plan, owner: Id, holder: Id) {
-  change(edit plan, owner, branch => {
-    edit holders = branch.person.list_holders
+  change(edit plan, owner, person => {
+    edit holders = person.list_holders
     if holders.find(holder) is some(at) { _ = holders.remove(at) } else { holders.push(holder) }
   })
 }
 
 // Puts a person, with everyone below them, at the end of another caller's list.
 pub fn move_under(edit plan: Plan, id: Id, caller: Id) {
+  claim same_staff(plan, old plan)
+
   if search(branch_of(plan, id), caller) is not none { fail Refusal.own_branch }
-  moved = detach(edit plan, spot_of(plan, id))
-  change(edit plan, caller, branch => adopt(edit branch, branch.calls.size, moved))
+  moved = detach(edit plan, id)
+  adopt(edit plan, end_of_list(plan, caller), moved)
 }
 
 // Puts a person under whoever is before them on their caller's list.
 pub fn move_in(edit plan: Plan, id: Id) {
+  claim same_staff(plan, old plan)
+
   spot = spot_of(plan, id)
   if spot.position == 0 { fail Refusal.nobody_before }
   caller = branch_of(plan, spot.caller).calls[spot.position - 1].person.id
@@ -73,65 +106,147 @@ pub fn move_in(edit plan: Plan, id: Id) {
 
 // Puts a person on their caller's caller's list, straight after their old caller.
 pub fn move_out(edit plan: Plan, id: Id) {
+  claim same_staff(plan, old plan)
+
   spot = spot_of(plan, id)
   above = spot_of(plan, spot.caller) catch _ { fail Refusal.called_by_head }
-  moved = detach(edit plan, spot)
-  change(edit plan, above.caller, branch => adopt(edit branch, above.position + 1, moved))
+  moved = detach(edit plan, id)
+  adopt(edit plan, Spot { ..above, position: above.position + 1 }, moved)
 }
 
 pub fn call_earlier(edit plan: Plan, id: Id) {
+  claim same_staff(plan, old plan)
+
   Spot { caller, position } = spot_of(plan, id)
   if position == 0 { fail Refusal.already_first }
-  change(edit plan, caller, branch => branch.calls.swap(position - 1, position))
+  moved = detach(edit plan, id)
+  attach(edit plan, Spot { caller, position: position - 1 }, [moved])
 }
 
 pub fn call_later(edit plan: Plan, id: Id) {
+  claim same_staff(plan, old plan)
+
   Spot { caller, position } = spot_of(plan, id)
   if position + 1 == branch_of(plan, caller).calls.size { fail Refusal.already_last }
-  change(edit plan, caller, branch => branch.calls.swap(position, position + 1))
+  moved = detach(edit plan, id)
+  attach(edit plan, Spot { caller, position: position + 1 }, [moved])
 }
 
 // The old head becomes the new head's first call.
 pub fn make_head(edit plan: Plan, id: Id) {
-  var head = detach(edit plan, spot_of(plan, id))
-  adopt(edit head, 0, plan.head.take() else panic("a tree with people in it has a head"))
-  plan.head = head
+  claim same_staff(plan, old plan)
+
+  head = detach(edit plan, id)
+  old_head = replace(edit plan.head, head) else panic("a tree with people in it has a head")
+  adopt(edit plan, Spot { caller: id, position: 0 }, old_head)
 }
 
 // The person's calls take their place on their caller's list. If it's the head that goes, their
 // first call takes over, and makes the head's other calls before their own.
 pub fn remove(edit plan: Plan, id: Id) {
+  claim every who: Person {
+    who.id == id or times_in(plan, who) == times_in(old plan, who)
+  }
+
   if plan.head is some(head) and head.person.id == id {
     var calls = head.calls
     plan.head = if calls.is_empty() { none } else { calls.remove(0) }
-    if edit plan.head is some(heir) { adopt_all(edit heir, 0, calls) }
+    if plan.head?.person.id is some(heir) {
+      adopt_all(edit plan, Spot { caller: heir, position: 0 }, calls)
+    }
   } else {
-    spot = spot_of(plan, id) catch _ { panic("only the head has no caller") }
-    removed = detach(edit plan, spot)
-    change(edit plan, spot.caller, branch => adopt_all(edit branch, spot.position, removed.calls))
+    {
+      spot = spot_of(plan, id)
+      removed = detach(edit plan, id)
+      adopt_all(edit plan, spot, removed.calls)
+    } catch _ {
+      panic("only the head has no caller")
+    }
   }
 
   // The id may be used again, and a newcomer mustn't be thought to have these lists.
-  change_everyone(edit plan, person => person.list_holders.retain(holder => holder != id))
+  if edit plan.head is some(head) { take_back_lists(edit head, id) }
 }
 
-// A caller is given the phone list of anyone who's put under them.
-fn adopt(edit caller: Branch, position: Size, take below: Branch) {
-  below.person.list_holders.push_unique(caller.person.id)
-  caller.calls.insert(position, below)
-}
+fn take_back_lists(edit branch: Branch, id: Id) {
+  claim every who: Person {
+    times_in_branch(branch, who) == times_in_branch(old branch, who)
+  }
 
-fn adopt_all(edit caller: Branch, position: Size, calls: [Branch]) {
-  for offset, below in calls { adopt(edit caller, position + offset, below) }
+  branch.person.list_holders.retain(holder => holder != id)
+  for edit below in branch.calls { take_back_lists(edit below, id) }
 }
 
 // A place on a caller's list.
 data Spot { caller: Id, position: Size }
 
-fn detach(edit plan: Plan, spot: Spot) -> Branch {
-  var detached: Branch? = none
-  change(edit plan, spot.caller, branch => detached = branch.calls.remove(spot.position))
-  detached else panic("the caller is in the tree")
+fn end_of_list(plan: Plan, caller: Id) -> Spot {
+  Spot { caller, position: branch_of(plan, caller).calls.size }
+}
+
+fn adopt(edit plan: Plan, spot: Spot, take below: Branch) { adopt_all(edit plan, spot, [below]) }
+
+// A caller is given the phone list of anyone who's put under them.
+fn adopt_all(edit plan: Plan, spot: Spot, take calls: List<Branch>) {
+  claim every who: Person {
+    times_in(plan, who)
+      == times_in(old plan, who) + (old calls).sum(below => times_in_branch(below, who))
+  }
+
+  for edit below in calls { below.person.list_holders.push_unique(spot.caller) }
+  attach(edit plan, spot, calls)
+}
+
+fn attach(edit plan: Plan, spot: Spot, take calls: List<Branch>) {
+  edit head = plan.head else panic("the tree is empty")
+  if not attach_within(edit head, spot, edit calls) { panic("the caller isn't in the tree") }
+}
+
+// Returns whether the spot is in this branch. If so, it takes the calls.
+fn attach_within(edit branch: Branch, spot: Spot, edit calls: List<Branch>) -> Bool {
+  claim if not result { branch == old branch and calls == old calls }
+  claim if result {
+    every who: Person {
+      times_in_branch(branch, who)
+        == times_in_branch(old branch, who) + (old calls).sum(below => times_in_branch(below, who))
+    }
+  }
+
+  if branch.person.id == spot.caller {
+    later = branch.calls.split_off(spot.position)
+    branch.calls.append(replace(edit calls, []))
+    branch.calls.append(later)
+    return true
+  }
+
+  for edit below in branch.calls {
+    if attach_within(edit below, spot, edit calls) { return true }
+  }
+
+  false
+}
+
+// Takes a person off their caller's list, with everyone below them.
+fn detach(edit plan: Plan, id: Id) -> Branch {
+  edit head = plan.head else panic("the tree is empty")
+  detach_within(edit head, id) else fail Refusal.is_head
+}
+
+fn detach_within(edit branch: Branch, id: Id) -> Branch? {
+  claim if result is some(taken) {
+    taken.person.id == id and every who: Person {
+      times_in_branch(branch, who) + times_in_branch(taken, who) == times_in_branch(old branch, who)
+    }
+  } else {
+    branch == old branch
+  }
+
+  for at in 0..branch.calls.size {
+    if branch.calls[at].person.id == id { return branch.calls.remove(at) }
+    if detach_within(edit branch.calls[at], id) is some(taken) { return taken }
+  }
+
+  none
 }
 
 fn spot_of(plan: Plan, id: Id) -> Spot {
@@ -172,14 +287,15 @@ fn collect_ids(branch: Branch, edit ids: Set<Id>) {
   for below in branch.calls { collect_ids(below, edit ids) }
 }
 
-fn change(edit plan: Plan, id: Id, apply: fn(edit Branch)) {
+// `apply` gets only the person, so it can't change who calls whom.
+fn change(edit plan: Plan, id: Id, apply: fn(edit Person)) {
   edit head = plan.head else panic("the tree is empty")
   if not change_within(edit head, id, apply) { panic("they aren't in the tree") }
 }
 
-fn change_within(edit branch: Branch, id: Id, apply: fn(edit Branch)) -> Bool {
+fn change_within(edit branch: Branch, id: Id, apply: fn(edit Person)) -> Bool {
   if branch.person.id == id {
-    apply(edit branch)
+    apply(edit branch.person)
     return true
   }
 
@@ -188,13 +304,4 @@ fn change_within(edit branch: Branch, id: Id, apply: fn(edit Branch)) -> Bool {
   }
 
   false
-}
-
-fn change_everyone(edit plan: Plan, apply: fn(edit Person)) {
-  if edit plan.head is some(head) { change_people(edit head, apply) }
-}
-
-fn change_people(edit branch: Branch, apply: fn(edit Person)) {
-  apply(edit branch.person)
-  for edit below in branch.calls { change_people(edit below, apply) }
 }
