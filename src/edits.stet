@@ -1,6 +1,6 @@
 // The changes that the coordinator can make to the tree. Every Id has to be of someone in it.
 import ./people { Id, Languages, Line, Name, Person }
-import ./tree { Branch, Plan }
+import ./tree { Branch, Plan, unmarked, without_marks }
 
 pub data Details { name: Name, phone: Line, languages: Languages }
 
@@ -69,12 +69,17 @@ pub fn toggle_unreachable(edit plan: Plan, id: Id) {
 }
 
 pub fn clear_marks(edit plan: Plan) {
+  claim plan == without_marks(old plan)
+
   if edit plan.head is some(head) { unmark(edit head) }
 }
 
 fn unmark(edit branch: Branch) {
+  claim branch == unmarked(old branch)
+
   branch.person.is_unreachable = false
-  for edit below in branch.calls { unmark(edit below) }
+  for at in 0..branch.calls.size { unmark(edit branch.calls[at]) }
+  prove every at, below in branch.calls { below == unmarked((old branch).calls[at]) }
 }
 
 // Notes whether `holder` has the phone list of `owner`.

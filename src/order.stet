@@ -1,7 +1,7 @@
 // Automatic ordering. Each caller first calls the person whose branch takes longest to finish.
 import ./cascade { Cascade }
 import ./people { Person, can_talk }
-import ./tree { Branch, Plan, Timing, all_answer, calls_made, list_rounds, rounds }
+import ./tree { Branch, Plan, Timing, calls_made, list_rounds, rounds, unmarked }
 
 part proofs/order
 
@@ -42,16 +42,17 @@ pub fn order_calls(edit plan: Plan) {
 }
 
 // When everyone answers, no other order of the same tree finishes sooner than the one that
-// `order_calls` leaves.
+// `order_calls` leaves, whoever was marked when it ran.
 pub proof fn no_order_is_faster(ordered: Branch, other: Branch, timing: Timing) {
   require is_longest_first(ordered), same_tree(ordered, other)
-  require all_answer(ordered), all_answer(other)
-  claim if Cascade.new(Plan { head: ordered, timing }) returns ours
-      and Cascade.new(Plan { head: other, timing }) returns theirs {
+  claim if Cascade.new(Plan { head: unmarked(ordered), timing }) returns ours
+      and Cascade.new(Plan { head: unmarked(other), timing }) returns theirs {
     ours.finish <= theirs.finish
   }
 
   longest_first_is_fastest(ordered, other)
+  marks_keep_rounds(ordered)
+  marks_keep_rounds(other)
 }
 
 // How long a branch takes depends on its own order, so this works from the bottom up. The sort is

@@ -32,6 +32,20 @@ pub spec fn all_answer(branch: Branch) -> Bool {
   not branch.person.is_unreachable and every below in branch.calls { all_answer(below) }
 }
 
+// The same branch, with nobody marked as unreachable.
+pub spec fn unmarked(branch: Branch) -> Branch {
+  claim all_answer(result)
+
+  Branch {
+    person: Person { ..branch.person, is_unreachable: false },
+    calls: branch.calls.map(below => unmarked(below)),
+  }
+}
+
+pub spec fn without_marks(plan: Plan) -> Plan {
+  Plan { ..plan, head: if plan.head is some(head) { unmarked(head) } else { none } }
+}
+
 // How long a branch takes when everyone answers, in calls, from when its top person hears.
 pub spec fn rounds(branch: Branch) -> Int {
   claim result >= 0

@@ -95,3 +95,38 @@ proof fn shuffle_keeps_calls(shuffled: [Branch], inner: [Branch], original: [Bra
     }
   }
 }
+
+proof fn marks_keep_rounds(branch: Branch) {
+  claim rounds(unmarked(branch)) == rounds(branch)
+
+  prove every below in branch.calls { rounds(unmarked(below)) == rounds(below) } by {
+    marks_keep_rounds(below)
+  }
+
+  marks_keep_list_rounds(
+    branch.person,
+    branch.calls,
+    unmarked(branch).person,
+    unmarked(branch).calls,
+  )
+}
+
+proof fn marks_keep_list_rounds(
+  caller: Person,
+  calls: [Branch],
+  cleared: Person,
+  others: [Branch],
+) {
+  require calls.size == others.size
+  require every at in 0..calls.size {
+    rounds(others[at]) == rounds(calls[at])
+      and can_talk(cleared, others[at].person) == can_talk(caller, calls[at].person)
+  }
+
+  claim calls_made(cleared, others) == calls_made(caller, calls)
+  claim list_rounds(cleared, others) == list_rounds(caller, calls)
+
+  if calls.size > 0 {
+    marks_keep_list_rounds(caller, calls[..calls.size - 1], cleared, others[..calls.size - 1])
+  }
+}
