@@ -3,8 +3,8 @@
 import extra/tui
 import ./cascade { Cascade, Row }
 import ./edits
-import ./people { Person }
-import ./tree { Plan }
+import ./people { Person, can_talk }
+import ./tree { Plan, without_marks }
 
 // At ten characters to the inch, a card is about as wide as a pocket notebook.
 const card_columns = 44
@@ -20,12 +20,58 @@ pub data Step { person: Person, language: Text?, if_no_answer: Fallback }
 
 pub type Fallback = carry_on | take_over(List<Step>) | no_phone_list
 
+// The rows of the people on the list of the row `owner`, in order.
+pub spec fn list_of(rows: [Row], owner: Int) -> [Int] {
+  claim every at in result { 0 <= at < rows.size }
+
+  last = rows.last() else return []
+  before = list_of(rows[..rows.size - 1], owner)
+  if last.parent == owner { before + [rows.size - 1] } else { before }
+}
+
+// The steps are the whole list of the row `owner`, in order.
+pub spec fn covers_list(steps: [Step], holder: Person, owner: Int, rows: [Row]) -> Bool {
+  list = list_of(rows, owner)
+  steps.size == list.size
+    and every place, step in steps { covers_call(step, holder, list[place], rows) }
+}
+
+// The step is for the row `at`, and goes on to that person's list if `holder` could take it over.
+pub spec fn covers_call(step: Step, holder: Person, at: Int, rows: [Row]) -> Bool {
+  rows.get(at)?.person == step.person
+    and is_shared(step.language, holder, step.person)
+    and match step.if_no_answer {
+      :carry_on => step.language is none or list_of(rows, at).size == 0
+      :no_phone_list => not step.person.list_holders.has(holder.id)
+      :take_over(more) =>
+        step.person.list_holders.has(holder.id) and covers_list(more, holder, at, rows)
+    }
+}
+
+// It's a language that both speak, or none if they share none.
+pub spec fn is_shared(language: Text?, holder: Person, called: Person) -> Bool {
+  name = language else return not can_talk(holder, called)
+  any theirs in called.languages {
+    theirs.name == name and any mine in holder.languages { mine.key == theirs.key }
+  }
+}
+
 // A card for each row of the cascade.
 pub fn make(take plan: Plan) -> List<Card> {
+  claim if Cascade.new(without_marks(old plan)) returns timed {
+    result.size == timed.rows.size and every at, card in result {
+      card.row == timed.rows[at]
+        and card.caller == card.row.parent.map(owner => timed.rows[owner].person)
+        and covers_list(card.steps, card.row.person, at, timed.rows)
+    }
+  }
+
   edits.clear_marks(edit plan)
   rows = Cascade(plan).rows
   var lists = List<List<Size>>.filled(rows.size, [])
   for at, row in rows {
+    invariant every owner, list in lists { list == list_of(rows[..at], owner) }
+
     if row.parent is some(owner) { lists[owner].push(at) }
   }
 
@@ -38,9 +84,16 @@ pub fn make(take plan: Plan) -> List<Card> {
 
 // What `holder` does with the list of the row `owner`.
 fn steps_for(holder: Person, owner: Size, rows: [Row], lists: [List<Size>]) -> List<Step> {
-  lists[owner].map(at => {
+  proved require lists.size == rows.size and every at, list in lists { list == list_of(rows, at) }
+  claim covers_list(result, holder, owner, rows)
+
+  var steps = List<Step>()
+  for done, at in lists[owner] {
+    invariant steps.size == done
+      and every place, step in steps { covers_call(step, holder, lists[owner][place], rows) }
+
     person = rows[at].person
-    language: Text? = person.languages.first_where(spoken => holder.speaks(spoken))?.name
+    language = shared_language(holder, person)
     if_no_answer: Fallback = if language is none or lists[at].is_empty() {
       :carry_on
     } else if person.list_holders.has(holder.id) {
@@ -49,8 +102,16 @@ fn steps_for(holder: Person, owner: Size, rows: [Row], lists: [List<Size>]) -> L
       :no_phone_list
     }
 
-    Step { person, language, if_no_answer }
-  })
+    steps.push(Step { person, language, if_no_answer })
+  }
+
+  steps
+}
+
+fn shared_language(holder: Person, called: Person) -> Text? {
+  claim is_shared(result, holder, called)
+
+  called.languages.first_where(spoken => holder.speaks(spoken))?.name
 }
 
 pub fn Card.lines(self) -> List<Text> {
