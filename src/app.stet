@@ -40,6 +40,13 @@ pub type App {
   // What the last key did, or why it did nothing.
   pub notice: Text = "",
 }
+  // The times are never out of date.
+  claim @cascade.value == Cascade(@plan.value)
+
+  // Main saves when the revision moves, so no change to the plan can leave it as it was.
+  claim every method {
+    @revision > old @revision or (@revision == old @revision and @plan.value == (old @plan).value)
+  }
 
 pub fn App.new(take plan: Plan) -> App {
   App { cascade: Frozen.of(Cascade(plan)), plan: Frozen.of(plan) }
