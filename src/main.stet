@@ -22,6 +22,9 @@ data Options {
 
 Options is cli.Cli { file as "FILE", cards as "--cards OUT" }
 
+// Nothing is written but the tree, which is checked for someone else's change, and the cards.
+claim never uses files except [files.read, PlanFile.save, State.print_cards]
+
 // How long the program has to finish after a signal such as SIGTERM.
 const time_to_stop = 5s
 
@@ -35,6 +38,8 @@ data State {
 }
 
 fn State.save(edit self) {
+  claim (@save_problem is none) == (PlanFile.save(plan: @app.plan.value) returned _)
+
   @tried_revision = @app.revision
   @save_problem = none
   @file.save(@app.plan.value) catch e { @save_problem = "{e.unquoted()}" }
@@ -42,6 +47,9 @@ fn State.save(edit self) {
 
 // Returns what to tell the user.
 fn State.print_cards(self) -> Text {
+  claim never uses files except [files.read, io.save]
+  claim before io.save(out, _) { last io.is_same_file(out, @file.path) returned false }
+
   all_cards = cards.make(@app.plan.value)
   {
     if io.is_same_file(@cards_path, @file.path) { return "The cards would overwrite the tree." }
@@ -56,6 +64,10 @@ fn State.print_cards(self) -> Text {
 // The storm won't wait for a full disk, so the work goes on after a failed save. It's tried again
 // at the next change, and at the end.
 fn show(edit state: State) {
+  // Whenever the plan has changed, a save is tried before the next key.
+  claim state.tried_revision == state.app.revision
+  claim state.app.revision == (old state).tried_revision or State.save called
+
   view.show(edit state.app)
   if state.tried_revision != state.app.revision { state.save() }
   if replace(edit state.app.wants_cards, false) { state.app.notice = state.print_cards() }

@@ -14,6 +14,18 @@ pub type PlanFile {
 
 // A file that's missing is an empty plan, and isn't made until there's something to save.
 pub fn open(path: Path) -> (PlanFile, Plan) {
+  // There's no PlanFile, and so no save, for a file that couldn't be read as a plan.
+  claim if succeeds {
+    (file, opened) = result
+    file.attempted == file.contents
+      and (any file_changes.snapshot(_, _) returned seen { seen.bytes == file.contents })
+      and if file.contents is some(bytes) {
+        saved.decode(bytes) == opened
+      } else {
+        opened.head is none
+      }
+  }
+
   contents = file_changes.snapshot(path).bytes
   plan = if contents is some(bytes) { saved.decode(bytes) } else { Plan {} }
   (PlanFile { path, contents, attempted: contents }, plan)
@@ -21,6 +33,22 @@ pub fn open(path: Path) -> (PlanFile, Plan) {
 
 // Fails with `changed` if someone else has written the file since it was opened.
 pub fn PlanFile.save(edit self, plan: Plan) {
+  // It only replaces what it read at the start, or wrote itself.
+  claim never uses files except [files.read, file_changes.Snapshot.replace_if_unchanged]
+  claim before file_changes.Snapshot.replace_if_unchanged(seen, _, written) {
+    (old self).is_ours(seen.bytes) and written == saved.encode(plan).bytes
+  }
+
+  claim every held in [@contents, @attempted] {
+    (old self).is_ours(held) or held == saved.encode(plan).bytes
+  }
+
+  claim if succeeds {
+    (file_changes.Snapshot.replace_if_unchanged returned _)
+      and @contents == saved.encode(plan).bytes
+      and @attempted == @contents
+  }
+
   current = file_changes.snapshot(@path)
   if current.bytes != @contents and current.bytes != @attempted { fail io.error(@path, :changed) }
 
@@ -29,3 +57,5 @@ pub fn PlanFile.save(edit self, plan: Plan) {
   current.replace_if_unchanged(@path, bytes)
   @contents = bytes
 }
+
+spec fn PlanFile.is_ours(self, bytes: [u8]?) -> Bool { bytes == @contents or bytes == @attempted }
