@@ -1,9 +1,11 @@
 // These tests run the real main on a fake terminal. Time is simulated, so waiting takes no time.
 import sockets { FakeSignals }
 import system { FakeDisk, FakeEnv, FakeLog, FakeStdin, FakeStdout }
+import tasks
 import unix { FakeTerminal }
 import extra/tui
 import ./samples { plan_of, shape }
+import ./typing { Action, after_typing }
 
 fn disk_with_tree() -> FakeDisk {
   var disk = FakeDisk.new()
@@ -97,4 +99,69 @@ test "it says so if the cards can't be written" {
   Stdin.after(1s, "p")
   Stdin.after(2s, "q")
   expect main() == 0 and last_screen().contains("Can't write the cards")
+}
+
+test "an undo is saved" {
+  run_as_written()
+  Stdin.after(1s, "o")
+  Stdin.after(2s, "u")
+  Stdin.after(3s, "q")
+  expect main() == 0 and saved_shape() == "Ann(Bo Cy(Di))"
+}
+
+type Actions = List<Action> where it.size <= 12
+
+test "the file and the cards hold the plan that was on the screen" (actions: Actions) {
+  run_as_written()
+  keys = actions.map(action => action.keys)
+  plan = after_typing(plan_file.open("tree.json").1, keys).0.plan.value
+
+  // The keys all come at once, so a save that waited for a pause or for q would be missed.
+  Stdin.after(1s, "{keys.join("")}p\x03")
+  expect main() == 130
+  expect plan_file.open("tree.json").1 == plan
+  if plan.head is not none {
+    expect io.read_text("pocket-cards.txt") == cards.sheet(cards.make(plan))
+  }
+}
+
+test "a change that someone else makes during the run is kept, and ours is printed" {
+  run_as_written()
+  Stdin.after(1s, "o")
+  Stdin.after(3s, "d")
+  Stdin.after(4s, "q")
+  (code, _) = tasks.all(
+    () => main(),
+    () => {
+      _ = tasks.sleep(2s)
+      io.save("tree.json", saved.encode(plan_of("Zed")))
+    },
+  )
+
+  expect code == 1 and saved_shape() == "Zed" and last_screen().contains("Not saved")
+  printed = Stdout.out.cut_bytes("\x1b[?1049l").1 else panic("the screen wasn't given back")
+  expect shape(saved.decode(printed[printed.find_or_end('{')..])) == "Cy(Bo Di)"
+}
+
+test "a save that failed is tried again at the end" {
+  run_as_written()
+  room = replace(edit Fs.free_bytes, 0)
+  Stdin.after(1s, "o")
+  Stdin.after(3s, "q")
+  (code, _) = tasks.all(
+    () => main(),
+    () => {
+      _ = tasks.sleep(2s)
+      Fs.free_bytes = room
+    },
+  )
+
+  expect code == 0 and last_screen().contains("Not saved") and saved_shape() == "Ann(Cy(Di) Bo)"
+}
+
+test "it stops if the file can't be read" {
+  run_as_written()
+  io.make_folders("office")
+  Env.arguments = ["office"]
+  expect main() == 1 and Log.lines.any(line => line.contains("can't read the tree"))
 }

@@ -1,31 +1,8 @@
-// A Session runs the view with no terminal.
 import ./samples { plan_of, shape }
 import ./tree { Plan }
-
-const up = "\x1b[A"
-const right = "\x1b[C"
-const left = "\x1b[D"
-const down = "\x1b[B"
-const escape = "\x1b"
+import ./typing { Action, after_typing, down, escape, left, render, right, up }
 
 const office = "Ann\n  Bo\n  Cy Arabic English\n    Di English\n    Ed"
-
-fn render(edit session: ui.Session, edit app: App) -> Text {
-  frame = session.render((edit provider) => with ui.View = edit provider { show(edit app) })
-  frame.text().replace("\u{a0}", " ")
-}
-
-// Returns the state and the screen after each group of keys has been typed.
-fn after_typing(take plan: Plan, groups: [Str]) -> (App, Text) {
-  var app = App(plan), session = ui.Session.new((80, 24))
-  var screen = render(edit session, edit app)
-  for keys in groups {
-    session.send_keys(keys, uses_alt: false)
-    screen = render(edit session, edit app)
-  }
-
-  (app, screen)
-}
 
 fn screen_after(groups: [Str]) -> Text { after_typing(plan_of(office), groups).1 }
 
@@ -161,4 +138,24 @@ test "no keys or clicks move the selection off the tree" (choices: List<u8>) {
 test "a screen of any size can be drawn" (columns: u8, rows: u8) {
   var app = App(plan_of(office)), session = ui.Session.new((Int(columns), Int(rows)))
   _ = render(edit session, edit app)
+}
+
+type Actions = List<Action> where it.size <= 25
+
+test "u goes back through every earlier plan, one change at a time" (actions: Actions) {
+  var app = App(plan_of(office)), session = ui.Session.new((80, 24))
+  var plans: List<Plan> = [plan_of(office)]
+  _ = render(edit session, edit app)
+  for action in actions + List.filled(actions.size, Action.undo) {
+    session.send_keys(action.keys, uses_alt: false)
+    _ = render(edit session, edit app)
+    if action is :undo {
+      plans.truncate(max(plans.size - 1, 1))
+      expect plans.last() == app.plan.value
+    } else if plans.last() != app.plan.value {
+      plans.push(app.plan.value)
+    }
+  }
+
+  expect app.plan.value == plan_of(office)
 }
