@@ -1,5 +1,5 @@
-import ./samples { plan_of, shape }
-import ./tree { Plan }
+import ./samples { Draw, drawn_plan, plan_of, shape }
+import ./tree { Plan, Timing }
 import ./typing { Action, after_typing, down, escape, left, render, right, up }
 
 const office = "Ann\n  Bo\n  Cy Arabic English\n    Di English\n    Ed"
@@ -158,4 +158,66 @@ test "u goes back through every earlier plan, one change at a time" (actions: Ac
   }
 
   expect app.plan.value == plan_of(office)
+}
+
+// What the table should say of a row, after the person's languages.
+fn hears_column(cascade: Cascade, at: Size) -> Text {
+  row = cascade.rows[at]
+  match row.outcome {
+    :first => "first"
+    :called(_) if row.person.is_unreachable => "no answer"
+    :called(call) if call.caller == row.parent => "{call.end} min"
+    :called(call) => "{call.end} min from {cascade.rows[call.caller].person.name}"
+    :blocked(_, why) => why.name.replace("_", " ")
+    :cut_off => "cut off"
+  }
+}
+
+fn depth(cascade: Cascade, at: Size) -> Int {
+  if cascade.rows[at].parent is some(owner) { 1 + depth(cascade, owner) } else { 0 }
+}
+
+// This many fit on the screen below with no scrolling.
+type Screenful = List<Draw> where 1 <= it.size <= 12
+
+test "the screen shows each person's place and time, and names just those who don't hear" (
+  draws: Screenful,
+  timing: Timing,
+) {
+  plan = drawn_plan(draws, timing)
+  cascade = Cascade(plan)
+  var app = App(plan), session = ui.Session.new((160, 50))
+  screen = render(edit session, edit app)
+  lines = screen.lines()
+  top = lines.find_where(line => line.contains("P0.")) else panic("the head isn't shown")
+  margin = lines[top].cut('P').0.char_count()
+  for at, row in cascade.rows {
+    person = row.person
+    (indent, some(rest)) = lines[top + at].cut_text(person.name) else panic("no {person.name}")
+    expect indent.replace("✗ ", "").char_count() == margin + 2 * depth(cascade, at)
+    expect indent.ends_with("✗ ") == person.is_unreachable
+    cells = rest.words().filter(word => not ["■", "×", "─"].any(bar => word.starts_with(bar)))
+    spoken = person.languages.map(language => language.name).join(", ")
+    expect cells.join(" ") == "{spoken} {hears_column(cascade, at)}"
+  }
+
+  missing = cascade.rows.filter(row => row.heard_at() is none).map(row => row.person.name)
+  expect lines
+    .map(line => line.trim())
+    .has(
+      if missing.is_empty() {
+        "Everyone is reached."
+      } else {
+        "Not reached ({missing.size}): {missing.join(", ")}"
+      }
+    )
+  expect lines[0].starts_with("Phone tree  All ") == (missing.is_empty() and draws.size > 1)
+  if draws.size > 1 { expect lines[0].contains(" within {cascade.finish} min") }
+
+  // The head is left out, since the selected person's number is on the screen anyway.
+  session.send_keys("n", uses_alt: false)
+  listed = render(edit session, edit app)
+  for row in cascade.rows[1..] {
+    expect listed.contains("{row.person.name}, tel {row.person.phone}") == (row.heard_at() is none)
+  }
 }
