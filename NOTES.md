@@ -35,6 +35,8 @@
 - Everyone needs a name and at least one language. The number may be blank, which leaves a gap on
   the cards and doesn't affect the times. Two people may have the same name.
 - Languages match by their names, ignoring case. "Arabic" and "العربية" are different languages.
+- A language in a hand-written file may have a comma in its name. It stays one language until that
+  person's languages are retyped.
 - Automatic ordering ignores the marks and leaves them in place. Where two branches take equally
   long, it keeps the coordinator's order.
 - Someone who's moved to a new caller leaves their phone list with the old one too.

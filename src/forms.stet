@@ -10,14 +10,34 @@ pub table Mistake | message: Str {
   bad_minutes     | "Each time has to be a whole number from 1 to 999."
 }
 
-pub data PersonForm { name: Text = "", phone: Text = "", languages: Text = "" }
+pub data PersonForm {
+  name: Text = "",
+  phone: Text = "",
+  languages: Text = "",
+  // Whoever is being edited.
+  original: Person? = none,
+}
 
 pub fn PersonForm.of_person(person: Person) -> PersonForm {
-  PersonForm { name: person.name, phone: person.phone, languages: wording.languages(person) }
+  PersonForm {
+    name: person.name,
+    phone: person.phone,
+    languages: wording.languages(person),
+    original: person,
+  }
 }
 
 pub fn PersonForm.details(self) -> Details {
   name = Name.of(tidy(@name)) else fail Mistake.no_name
+  Details { name, phone: tidy(@phone), languages: @spoken() }
+}
+
+fn PersonForm.spoken(self) -> Languages {
+  // A name that came from a file may have a comma in it, so an untouched field isn't read again.
+  if @original is some(person) and @languages == wording.languages(person) {
+    return person.languages
+  }
+
   var languages = List<Language>()
 
   // An Arabic keyboard has a comma of its own.
@@ -26,8 +46,7 @@ pub fn PersonForm.details(self) -> Details {
     if not languages.any(known => known.key == language.key) { languages.push(language) }
   }
 
-  spoken = Languages.of(languages) else fail Mistake.no_language
-  Details { name, phone: tidy(@phone), languages: spoken }
+  Languages.of(languages) else fail Mistake.no_language
 }
 
 pub data TimingForm { answered: Text = "", missed: Text = "" }
