@@ -82,6 +82,13 @@ test "everyone has a card, and a page breaks only between cards" (draws: List<Dr
   }
 }
 
+test "a page holds as many cards as fit" {
+  // Ann's card takes 27 lines with the line below it, and each of the others takes 8.
+  outline = "Ann" + List.filled_by(20, at => "\n  P{at}").join("")
+  expect sheet(make(plan_of(outline))).split('\x0c').map(page => page.count("PHONE TREE"))
+    == [5, 7, 7, 2]
+}
+
 // Adds who is called, by whom and when, as `holder` follows these steps.
 fn follow(
   cards: [Card],

@@ -50,4 +50,10 @@ test "a language is the same however it's capitalized" {
   expect not rania.shares_language(tom)
 }
 
+test "languages with similar names are different" {
+  omar = Person { id: Id(1), name: "Omar", languages: [Language("Arabic")] }
+  other = Language(each("Aramaic", "Arab", "Arabic Sign", "العربية"))
+  expect not omar.speaks(other)
+}
+
 expect Name.of(" ") is none and Name.of("a\x1bb") is none and Name.of("رانيا") is not none

@@ -23,6 +23,21 @@ test "a person may be listed before their caller" {
   expect shape(plan) == "Ann(Cy Bo)"
 }
 
+test "a list holder who is named twice counts once, so taking the list back works" {
+  plan = decode(file_of([ann, `"id":2,"name":"Bo","caller":1,"list_holders":[1,1]`]))
+  expect plan.head is some(head) and head.calls[0].person.list_holders == [Id(1)]
+}
+
+test "any name, number and language read back as they were" (
+  name: Name,
+  phone: Line,
+  language: Name,
+) {
+  person = Person { id: Id(1), name, phone, languages: [Language(language)] }
+  plan = Plan { head: Branch { person } }
+  expect decode(encode(plan)) == plan
+}
+
 test "a file that isn't one tree is refused" {
   expect complaint(file_of([ann, ann])) == "two people have the id 1"
   expect complaint(file_of([ann, `"id":2,"name":"Bo"`]))

@@ -101,12 +101,21 @@ test "u undoes each change, even removing everyone" {
   expect app.plan.value == plan_of(office) and screen.contains("There's nothing to undo.")
 }
 
+test "u selects the person that it brings back" {
+  expect after_typing(plan_of(office), [down, "d", down, "u"]).0.selected_person()?.name == "Bo"
+}
+
 test "l notes who has a phone list, which decides who can take over" {
   screen = screen_after([down, down, "xl"])
   expect screen.contains("[x] Ann") and screen.contains("[ ] Bo") and not screen.contains("] Cy")
   expect screen_after([down, down, "xl ", escape, down, down])
     .contains("Ann inherits the call, but has no phone list for Cy.")
   expect screen_after([down, down, "xl  ", escape]).contains("3 of 5 hear")
+}
+
+test "Space gives the list to whoever is chosen, and to nobody else" {
+  (app, _) = after_typing(plan_of(office), [down, down, down, "l", down, " "])
+  expect app.plan.value == plan_of(office.replace("Di", "Di +Ann"))
 }
 
 test "those who could inherit a list are offered it first" {
@@ -119,6 +128,16 @@ test "those who could inherit a list are offered it first" {
 test "t sets how long calls take" {
   expect screen_after(["t\x155\r\x152\r", down, "x"]).contains("4 of 5 hear within 17 min")
   expect screen_after(["t\x150\r\r"]).contains("from 1 to 999")
+}
+
+test "a time that isn't retyped stays as it was" {
+  plan = Plan { ..plan_of(office), timing: Timing { answered: 7, missed: 4 } }
+  expect after_typing(plan, ["t\x155\r\r"]).0.plan.timing == Timing { answered: 5, missed: 4 }
+  expect after_typing(plan, ["t\r\x152\r"]).0.plan.timing == Timing { answered: 7, missed: 2 }
+}
+
+test "the card on the screen follows the call times" {
+  expect screen_after(["t\x154\r\r", down, down, "c"]).contains("you'll hear by minute 8")
 }
 
 test "c shows the selected person's card" {
@@ -203,6 +222,7 @@ test "the screen shows each person's place and time, and names just those who do
     (indent, some(rest)) = lines[top + at].cut_text(person.name) else panic("no {person.name}")
     expect indent.replace("✗ ", "").char_count() == margin + 2 * depth(cascade, at)
     expect indent.ends_with("✗ ") == person.is_unreachable
+    expect rest.contains("×") == (person.is_unreachable and row.outcome is :called(_))
     cells = rest.words().filter(word => not ["■", "×", "─"].any(bar => word.starts_with(bar)))
     spoken = person.languages.map(language => language.name).join(", ")
     expect cells.join(" ") == "{spoken} {hears_column(cascade, at)}"
@@ -218,8 +238,13 @@ test "the screen shows each person's place and time, and names just those who do
         "Not reached ({missing.size}): {missing.join(", ")}"
       }
     )
-  expect lines[0].starts_with("Phone tree  All ") == (missing.is_empty() and draws.size > 1)
-  if draws.size > 1 { expect lines[0].contains(" within {cascade.finish} min") }
+  expect lines[0].ends_with("call {timing.answered} min, no answer {timing.missed} min")
+  if draws.size > 1 {
+    heard = draws.size - missing.size
+    count = if missing.is_empty() { "All {heard}" } else { "{heard} of {draws.size}" }
+    expect lines[0].starts_with("Phone tree  {count} hear")
+    expect lines[0].contains(" within {cascade.finish} min")
+  }
 
   // The head is left out, since the selected person's number is on the screen anyway.
   session.send_keys("n", uses_alt: false)
