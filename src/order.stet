@@ -51,6 +51,8 @@ pub proof fn no_order_is_faster(ordered: Branch, other: Branch, timing: Timing) 
   }
 
   longest_first_is_fastest(ordered, other)
+
+  // Clearing the marks changes the length of neither tree.
   marks_keep_rounds(ordered)
   marks_keep_rounds(other)
 }
