@@ -15,6 +15,8 @@
    all missed ones. The coordinator sets both.
 5. **What if the person at the top is unreachable?** They have no caller to inherit their calls, so
    nobody hears and everyone is named.
+6. **Should someone whose number is blank count as reached?** Here they do, and the cards leave a
+   gap to fill in by hand. In rule 2, having a number means having the phone list that it's on.
 
 ## Rules that must always hold
 1. Nobody makes two calls at once, or calls anyone before they've heard the news themselves.
@@ -32,8 +34,8 @@
   missed call comes later.
 - A call takes 3 minutes and a missed one 1, until the coordinator sets them, from 1 to 999 each.
 - A call that can't be made, for want of a language or a phone list, takes no time.
-- Everyone needs a name and at least one language. The number may be blank, which leaves a gap on
-  the cards and doesn't affect the times. Two people may have the same name.
+- Everyone needs a name and at least one language, and a file in which someone lacks either isn't
+  opened. The number may be blank, which doesn't affect the times. Two people may have the same name.
 - Languages match by their names, ignoring case. "Arabic" and "العربية" are different languages.
 - A language in a hand-written file may have a comma in its name. It stays one language until that
   person's languages are retyped.

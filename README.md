@@ -37,25 +37,55 @@ one, and `─` is the time they spend calling others. The cards are plain text w
 along, so print them in a fixed-width font.
 
 ## What's proved
-For every tree, whoever is marked unreachable:
+The proofs are about work that finishes. They don't show that the program never crashes.
+
+**The times,** for every tree, whoever is marked unreachable:
+- Everyone is timed, on the list that the plan puts them on and in its order.
 - Nobody makes two calls at once, or calls before they've heard.
+- A call takes the time that was set for an answered or a missed one. It starts as soon as the
+  caller has heard and has ended their call before it.
 - Every caller shares a language with the person called, and has the phone list for any call that
-  they inherit.
+  they inherit. That says nothing about a number that was left blank.
 - The calls on a person's list fall to them if they hear, and to whoever called them if they don't
   answer. Each is made unless a language or a phone list is missing.
-- Everyone in the tree is timed, and is on the list of those not reached exactly if they're
-  unreachable or nobody calls them. The finish is when the last person hears.
-- Automatic ordering changes nothing but the order of the lists.
+- Someone is on the list of those not reached exactly if they're unreachable or nobody calls them.
+  The finish is when the last person hears.
+- The times that the screen draws from are always those of the current plan.
 
-And when everyone answers, no other order of the same tree finishes sooner than the automatic one.
+**Automatic ordering** changes nothing but the order of the lists. When everyone answers, no other
+order of the same tree finishes sooner, whoever was marked when it ran.
+
+**The cards.** Everyone has one, with their caller and the minute that they hear when everyone
+answers. It has their whole list in order, with a shared language for each call that has one. It
+goes on to the list of someone they'd call only if they have that phone list, and then has all of
+it. These proofs stop before the card is put into words.
+
+**Edits.** Adding, moving or reordering people loses and repeats nobody, and changes nobody's name,
+number, languages or mark. Removing someone does none of that to anyone else. Clearing the marks
+changes only the marks.
+
+**Saving.**
+- Each change to the plan, including an undo, raises its revision. A save is tried whenever the
+  revision has moved, and a problem is noted exactly if it fails.
+- A file that can't be read as a tree isn't opened. A save asks to replace the file only if it holds
+  what this run read or tried to write. Stet's library then checks that it's still unchanged.
+- Nothing is written but the tree and the cards, and the cards only after a check that their file
+  isn't the tree's.
+
+## What's checked as it runs
+A file or a form is refused if someone has no name or no language, or a time isn't from 1 to 999.
+A file is also refused if it isn't one tree, in which everyone has their own id.
 
 ## What's only tested
-- The exact minutes when calls are missed, and that each person is timed on the list that they were
-  put on. These are compared with a model that acts the calls out minute by minute.
-- That a language is the same however it's capitalized.
-- That following the cards gives the calls on the screen, and that everyone has one.
-- That rearranging the tree loses nobody.
-- Reading and saving, including with a failing disk and with several copies at once.
-- The screen and its keys. A script also drives the built program, with up to 5,000 people.
+- Which language names count as the same.
+- The printed cards. A test reads the sheet and acts it out, and compares the calls and the
+  promised minutes with the cascade's.
+- Where an edit puts people, when it's refused and who is given a phone list, along with correcting
+  details, marking someone and choosing a newcomer's id. These are compared with a model.
+- That undo goes back through each earlier plan.
+- That the file reads back as the plan on the screen, including with a failing disk and with several
+  copies at once.
+- The screen and its keys, including that it shows the times and names that were worked out. A
+  script also drives the built program, with up to 5,000 people.
 
 NOTES.md has the choices that were made where the specification is silent.
