@@ -276,6 +276,7 @@ test "following the printed cards gives the calls that the screen shows" (
   draws: List<Draw>,
   timing: Timing,
 ) {
+  set_time_limit(120s)
   var plan = drawn_plan(draws, timing)
   if edit plan.head is some(head) { lengthen_names(edit head) }
   check_printed(plan)

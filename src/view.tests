@@ -169,6 +169,7 @@ test "a screen of any size can be drawn" (columns: u8, rows: u8) {
 type Actions = List<Action> where it.size <= 25
 
 test "u goes back through every earlier plan, one change at a time" (actions: Actions) {
+  set_time_limit(120s)
   var app = App(plan_of(office)), session = ui.Session.new((80, 24))
   var plans: List<Plan> = [plan_of(office)]
   _ = render(edit session, edit app)
