@@ -94,6 +94,13 @@ test "m picks a new caller" {
   expect screen_after([down, down, "m", down, "\r"]).contains("or by someone below them")
 }
 
+test "picking the same caller again doesn't give them a phone list that they lack" {
+  plan = plan_of("Ann\n  Bo ! -\n    Cy\n  Di")
+  (app, screen) = after_typing(plan, [down, "m", up, "\r"])
+  expect shape(app.plan.value) == "Ann(Di Bo(Cy))"
+  expect screen.contains("Not reached (2): Bo, Cy")
+}
+
 test "u undoes each change, even removing everyone" {
   expect shape_after([down, down, "d"]) == "Ann(Bo Di Ed)"
   expect screen_after(["ddddd"]).contains("Nobody is in the tree yet.")
