@@ -237,11 +237,10 @@ fn refusal_of(attempt: fn() fails Refusal) -> Refusal? {
   none
 }
 
-// Takes the step in both, and expects the same refusal or the same result.
-fn compare(edit plan: Plan, edit model: Model, step: Step, id: Id, other: Id) {
-  var fresh = id
-  refusal = refusal_of(() => match step {
-    :added => fresh = add(edit plan, id, newcomer())
+// Returns the newcomer's id if the step adds someone, and otherwise `id`.
+fn take_step(edit plan: Plan, step: Step, id: Id, other: Id) -> Id {
+  match step {
+    :added => return add(edit plan, id, newcomer())
     :corrected => set_details(edit plan, id, newcomer())
     :marked => toggle_unreachable(edit plan, id)
     :cleared => clear_marks(edit plan)
@@ -253,8 +252,15 @@ fn compare(edit plan: Plan, edit model: Model, step: Step, id: Id, other: Id) {
     :earlier => call_earlier(edit plan, id)
     :later => call_later(edit plan, id)
     :to_head => make_head(edit plan, id)
-  })
+  }
 
+  id
+}
+
+// Takes the step in both, and expects the same refusal or the same result.
+fn compare(edit plan: Plan, edit model: Model, step: Step, id: Id, other: Id) {
+  var fresh = id
+  refusal = refusal_of(() => fresh = take_step(edit plan, step, id, other))
   expect refusal == refusal_of(() => model.take_step(step, id, other, fresh))
   expect model_of(plan) == model
 }
@@ -291,6 +297,34 @@ test "every change to every pair in one office agrees with the model" {
       for other in ids {
         var plan = copy start, model = model_of(start)
         compare(edit plan, edit model, step, id, other)
+      }
+    }
+  }
+}
+
+fn Model.caller(self, id: Id) -> Id? {
+  @place(id).0 catch _ { none }
+}
+
+// This looks only at the plan before and after, so it can't share a mistake with the model's steps.
+test "only a new caller gains a phone list, unless the coordinator notes it" (
+  draws: List<Draw>,
+  steps: List<(Step, u8, u8)>,
+) {
+  var plan = drawn_plan(draws)
+  for (step, first, second) in steps {
+    before = model_of(plan)
+    ids = before.staff.keys()
+    if ids.is_empty() { break }
+    (chosen, other) = (ids[first % ids.size], ids[second % ids.size])
+    _ = take_step(edit plan, step, chosen, other) catch _ { chosen }
+
+    after_step = model_of(plan)
+    for id, entry in after_step.staff {
+      had = before.staff.get(id) else continue
+      for holder in entry.holders.difference(had.holders) {
+        is_new_caller = after_step.caller(id) == holder and before.caller(id) != holder
+        expect is_new_caller or (step, chosen, other) == (Step.list_noted, id, holder)
       }
     }
   }
