@@ -41,7 +41,8 @@
   person's languages are retyped.
 - Automatic ordering ignores the marks and leaves them in place. Where two branches take equally
   long, it keeps the coordinator's order.
-- Someone who's moved to a new caller leaves their phone list with the old one too.
+- Someone who's moved to a new caller leaves their phone list with the old one too. Picking the
+  caller that they already have only puts them last on the list.
 - If the person at the top is removed, their first call takes over, and makes their other calls
   first. If someone else is put at the top, the old head becomes their first call.
 - The cards ignore the marks. A card has the numbers for inherited calls only if its holder has

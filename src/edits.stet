@@ -90,13 +90,16 @@ pub fn toggle_list(edit plan: Plan, owner: Id, holder: Id) {
   })
 }
 
-// Puts a person, with everyone below them, at the end of another caller's list.
+// Puts a person, with everyone below them, at the end of a caller's list. If that's the caller
+// they had, only the order changes.
 pub fn move_under(edit plan: Plan, id: Id, caller: Id) {
   claim same_staff(plan, old plan)
 
   if search(branch_of(plan, id), caller) is not none { fail Refusal.own_branch }
+  is_same_caller = spot_of(plan, id).caller == caller
   moved = detach(edit plan, id)
-  adopt(edit plan, end_of_list(plan, caller), moved)
+  spot = end_of_list(plan, caller)
+  if is_same_caller { attach(edit plan, spot, [moved]) } else { adopt(edit plan, spot, moved) }
 }
 
 // Puts a person under whoever is before them on their caller's list.

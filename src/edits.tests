@@ -197,7 +197,12 @@ fn Model.take_step(edit self, step: Step, id: Id, other: Id, fresh: Id) {
     :removed => @remove(id)
     :under => {
       if @is_within(id, other) { fail Refusal.own_branch }
-      @put_last(id, other)
+      if @entry(other).calls.has(id) {
+        @take_off_list(id)
+        @entry(other).calls.push(id)
+      } else {
+        @put_last(id, other)
+      }
     }
     :inward => {
       (caller, at) = @place(id)
