@@ -62,3 +62,14 @@ test "so is one in which someone has no language" {
   expect complaint(file.replace(`["Arabic"]`, "[]")) == "Ann (id 1) needs at least one language"
   expect complaint(file.replace(`["Arabic"]}]`, "[]}]")) == "Bo (id 2) needs at least one language"
 }
+
+test "a name or a language with nothing to see in it counts as missing" {
+  expect complaint(file_of([`"id":1,"name":"\u200b"`])) == "the person with the id 1 needs a name"
+  expect complaint(file_of([ann]).replace("Arabic", "\u{200b}"))
+    == "Ann (id 1) needs at least one language"
+}
+
+test "a language in a file matches however its words are spaced" {
+  file = file_of([ann]).replace("Arabic", each("Sign\u{a0}Language", "Sign  Language"))
+  expect decode(file).head is some(head) and head.person.speaks(Language("Sign Language"))
+}

@@ -66,6 +66,15 @@ test "a form with a mistake stays open, and Esc drops it" {
   expect shape_after(["aGus\r\rArabic", escape]) == "Ann(Bo Cy(Di Ed))"
 }
 
+test "a language that's pasted with an invisible character is still shared" {
+  expect screen_after(["aGus\r\r\u{feff}Arabic\u{200b}\r"]).contains("All 6 hear")
+}
+
+test "a name or a language with nothing to see in it is refused" {
+  expect screen_after(["a\u{200b}\r\rArabic\r"]).contains("Type a name.")
+  expect screen_after(["aGus\r\r\u{200b}\r"]).contains("Type at least one language.")
+}
+
 test "editing a person times the calls again" {
   screen = screen_after([down, "eb\r9\r\x15French\r"])
   expect screen.contains("Bob, tel 555 1019") and screen.contains("Shares no language with Ann.")
