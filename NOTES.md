@@ -36,7 +36,9 @@
 - A call that can't be made, for want of a language or a phone list, takes no time.
 - Everyone needs a name and at least one language, and a file in which someone lacks either isn't
   opened. The number may be blank, which doesn't affect the times. Two people may have the same name.
-- Languages match by their names, ignoring case. "Arabic" and "العربية" are different languages.
+- Invisible characters alone don't make a name or a language.
+- Languages match by their names, ignoring case, invisible characters and how widely the words are
+  spaced. "Arabic" and "العربية" are different languages.
 - A language in a hand-written file may have a comma in its name. It stays one language until that
   person's languages are retyped.
 - Automatic ordering ignores the marks and leaves them in place. Where two branches take equally

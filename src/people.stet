@@ -7,12 +7,25 @@ pub type Id = distinct Int
 pub type Line = Text
   where not it.chars.any(char => char.is_unsafe_to_print()), "can't have control characters"
 
-pub type Name = Line where not unicode.trim(it).is_empty(), "can't be blank"
+pub type Name = Line where not as_seen(it).is_empty(), "can't be blank"
 
-// `key` is the same however the name is capitalized.
+// The text without its invisible characters, and with single spaces between its words. Names keep
+// those characters, since Persian and Kurdish use some of them to shape their letters.
+fn as_seen(text: Str) -> Text {
+  var visible = ""
+  for char in text.chars {
+    if not unicode.is_default_ignorable(char) { visible.push_char(char) }
+  }
+
+  unicode.words(visible).join(" ")
+}
+
+// `key` is the same for names that read the same, however they're capitalized.
 pub type Language { pub readonly name: Name, pub readonly key: Text }
 
-pub fn Language.new(take name: Name) -> Language { Language { key: unicode.name_key(name), name } }
+pub fn Language.new(take name: Name) -> Language {
+  Language { key: unicode.name_key(as_seen(name)), name }
+}
 
 pub type Languages = List<Language> where not it.is_empty()
 

@@ -1,5 +1,6 @@
 // The plan as JSON. It's a flat list, so that a person can read it and no tree is too deep for it.
 import json { Json }
+import unicode
 import ./people { Id, Language, Languages, Line, Name, Person }
 import ./tree { Branch, Minutes, Plan, Timing }
 
@@ -7,12 +8,15 @@ data SavedPlan { call_minutes: Minutes, no_answer_minutes: Minutes, people: List
 
 SavedPlan is Json { is_saved = true }
 
+// This may have only invisible characters, so it isn't always a Name.
+type SavedName = Line where not unicode.trim(it).is_empty(), "can't be blank"
+
 // People with the same caller are called in the order that they're listed.
 data SavedPerson {
   id: Int,
-  name: Name,
+  name: SavedName,
   phone: Line = "",
-  languages: List<Name>,
+  languages: List<SavedName>,
   caller: Int? = none,
   list_holders: List<Int> = [],
   is_unreachable: Bool = false,
@@ -86,11 +90,13 @@ fn check_ids(staff: [SavedPerson]) {
 }
 
 fn nest(entry: SavedPerson, edit lists: Map<Int, List<SavedPerson>>) -> Branch {
-  languages = Languages.of(entry.languages.map(name => Language(name)))
-    else fail Damaged { why: "{entry.name} (id {entry.id}) needs at least one language" }
+  name = Name.of(entry.name)
+    else fail Damaged { why: "the person with the id {entry.id} needs a name" }
+  languages = Languages.of(entry.languages.filter_map(spoken => Language(try Name.of(spoken))))
+    else fail Damaged { why: "{name} (id {entry.id}) needs at least one language" }
   person = Person {
     id: Id(entry.id),
-    name: entry.name,
+    name,
     phone: entry.phone,
     languages,
     list_holders: Set.of(entry.list_holders).map(holder => Id(holder)),
