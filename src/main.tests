@@ -93,6 +93,29 @@ test "the cards never overwrite the tree" {
   expect saved_shape() == "Ann(Bo Cy(Di))"
 }
 
+test "nor do they take its name while its file is missing" {
+  run_as_written()
+  Env.arguments = ["tree.json", "--cards", each("tree.json", "./tree.json")]
+  Stdin.after(2s, "p")
+  Stdin.after(3s, "q")
+  _ = tasks.all(
+    () => main(),
+    () => {
+      _ = tasks.sleep(1s)
+      io.remove("tree.json")
+    },
+  )
+
+  expect not Fs.files.has("tree.json") and last_screen().contains("would overwrite the tree")
+}
+
+test "the cards are written while the tree's file is missing, if they have a name of their own" {
+  run_as_written()
+  Env.arguments = ["no-folder/tree.json"]
+  Stdin.after(1s, "aAnn\r\rArabic\rpq")
+  expect main() == 1 and io.read_text("pocket-cards.txt").count("PHONE TREE") == 1
+}
+
 test "it says so if the cards can't be written" {
   run_as_written()
   Fs.free_bytes = 0
