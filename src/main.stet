@@ -49,10 +49,15 @@ fn State.save(edit self) {
 fn State.print_cards(self) -> Text {
   claim never uses files except [files.read, io.save]
   claim before io.save(out, _) { last io.is_same_file(out, @file.path) returned false }
+  claim before io.save(out, _) { last io.is_within(out, @file.path) returned false }
 
   all_cards = cards.make(@app.plan.value)
   {
-    if io.is_same_file(@cards_path, @file.path) { return "The cards would overwrite the tree." }
+    // The first sees one file under two names, and the second works while the file is missing.
+    if io.is_same_file(@cards_path, @file.path) or io.is_within(@cards_path, @file.path) {
+      return "The cards would overwrite the tree."
+    }
+
     io.save(@cards_path, cards.sheet(all_cards))
   } catch e {
     return "Can't write the cards: {e.unquoted()}"
