@@ -17,8 +17,11 @@ pub fn open(path: Path) -> (PlanFile, Plan) {
   // There's no PlanFile, and so no save, for a file that couldn't be read as a plan.
   claim if succeeds {
     (file, opened) = result
-    file.attempted == file.contents
-      and (any file_changes.snapshot(_, _) returned seen { seen.bytes == file.contents })
+    file.path == path
+      and file.attempted == file.contents
+      and (any file_changes.snapshot(source, _) returned seen {
+        source == path and seen.bytes == file.contents
+      })
       and if file.contents is some(bytes) {
         saved.decode(bytes) == opened
       } else {
@@ -35,8 +38,8 @@ pub fn open(path: Path) -> (PlanFile, Plan) {
 pub fn PlanFile.save(edit self, plan: Plan) {
   // It only replaces what it read at the start, or wrote itself.
   claim never uses files except [files.read, file_changes.Snapshot.replace_if_unchanged]
-  claim before file_changes.Snapshot.replace_if_unchanged(seen, _, written) {
-    (old self).is_ours(seen.bytes) and written == saved.encode(plan).bytes
+  claim before file_changes.Snapshot.replace_if_unchanged(seen, target, written) {
+    target == old @path and (old self).is_ours(seen.bytes) and written == saved.encode(plan).bytes
   }
 
   claim every held in [@contents, @attempted] {
