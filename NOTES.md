@@ -8,7 +8,10 @@
    notes otherwise. Two missed calls in a row are covered only if she notes it.
 2. **What happens below a pair who share no language?** The tree may hold such a pair, so that it
    can be built in any order. No call is made, so the caller never finds out whether that person
-   would answer, and inherits nothing. That person and everyone below them are named.
+   would answer, and inherits nothing. That person and everyone below them are named. This holds
+   even if they're marked unreachable and the caller could phone the people on their list, and also
+   where the call isn't made for want of a phone list. The spec could be read as having the caller
+   inherit those calls. The cards would then have to say to skip that person and take their list.
 3. **When does a caller make inherited calls?** Straight after the missed call, in the missing
    person's order, and before the rest of their own list.
 4. **How long is a call?** The spec doesn't say. All answered calls take the same time, and so do
@@ -17,6 +20,15 @@
    nobody hears and everyone is named.
 6. **Should someone whose number is blank count as reached?** Here they do, and the cards leave a
    gap to fill in by hand. In rule 2, having a number means having the phone list that it's on.
+   So the screen can say "Everyone is reached" when nobody knows a number. They could be named instead.
+7. **Should a tree that can't be saved go to a second file?** Here it's only printed at the end, so
+   closing the terminal's window loses every change since "Not saved" appeared.
+8. **Should `--cards OUT` refuse to replace another office's tree?** Here it replaces any file but
+   the tree that's open, without asking.
+9. **Should the cards and the phone list dialog tell apart two people with the same name?** Here that
+   dialog has only names, and so does a card's line for someone who shares no language.
+10. **Should a file be refused if a language has a comma in its name?** Here it's opened. Adding
+    another language for that person then splits it in two, and the screen shows any call that's lost.
 
 ## Rules that must always hold
 1. Nobody makes two calls at once, or calls anyone before they've heard the news themselves.

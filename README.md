@@ -62,7 +62,7 @@ it. These proofs stop before the card is put into words.
 
 **Edits.** Adding, moving or reordering people loses and repeats nobody, and changes nobody's name,
 number, languages or mark. Removing someone does none of that to anyone else. Clearing the marks
-changes only the marks.
+changes only the marks. The other proofs of edits say nothing about who has a phone list.
 
 **Saving.**
 - Each change to the plan, including an undo, raises its revision. A save is tried whenever the
@@ -77,11 +77,12 @@ A file or a form is refused if someone has no name or no language, or a time isn
 A file is also refused if it isn't one tree, in which everyone has their own id.
 
 ## What's only tested
-- Which language names count as the same.
+- Which language names count as the same, and which names count as blank.
 - The printed cards. A test reads the sheet and acts it out, and compares the calls and the
   promised minutes with the cascade's.
 - Where an edit puts people, when it's refused and who is given a phone list, along with correcting
-  details, marking someone and choosing a newcomer's id. These are compared with a model.
+  details, marking someone and choosing a newcomer's id. These are compared with a model. Another test
+  checks that only a new caller gains a phone list, unless the coordinator notes it.
 - That undo goes back through each earlier plan.
 - That the file reads back as the plan on the screen, including with a failing disk and with several
   copies at once.
