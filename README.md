@@ -85,7 +85,8 @@ A file is also refused if it isn't one tree, in which everyone has their own id.
   checks that only a new caller gains a phone list, unless the coordinator notes it.
 - That undo goes back through each earlier plan.
 - That the file reads back as the plan on the screen, including with a failing disk and with several
-  copies at once.
+  copies at once. If the screen's code crashes just after a save, that key is undone on the screen
+  but not in the file.
 - The screen and its keys, including that it shows the times and names that were worked out. A
   script also drives the built program, with up to 5,000 people.
 

@@ -188,3 +188,21 @@ test "it stops if the file can't be read" {
   Env.arguments = ["office"]
   expect main() == 1 and Log.lines.any(line => line.contains("can't read the tree"))
 }
+
+test "whatever fails, the file is whole, and short of a panic the plan is saved or printed" {
+  Stdin.after(1s, "o")
+  Stdin.after(1h, "q")
+  Stdin.stays_open = false
+  code = simulate(() => main())
+  expect ["Ann(Bo Cy(Di))", "Ann(Cy(Di) Bo)"].has(saved_shape())
+
+  // A panic undoes its key on the screen, but not in the file.
+  if last_screen().contains("A bug stopped") or not last_screen().contains("All 4 hear") { return }
+  shown = if last_screen().contains("within 6 min") { "Ann(Cy(Di) Bo)" } else { "Ann(Bo Cy(Di))" }
+  if code == 1 {
+    printed = Stdout.out.cut_bytes("\x1b[?1049l").1 else panic("the screen wasn't given back")
+    expect shape(saved.decode(printed[printed.find_or_end('{')..])) == shown
+  } else {
+    expect saved_shape() == shown
+  }
+}
