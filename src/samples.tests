@@ -1,6 +1,22 @@
 // Trees for the tests.
 import ./people { Id, Language, Name, Person }
+import ./saved
 import ./tree { Branch, Minutes, Plan, Timing }
+
+const amman_file: [u8] = embed "../examples/amman.json"
+
+// The file of the example office, after replacing each of these texts by hand.
+pub fn amman_text(changes: [(Str, Str)] = []) -> Text {
+  var text = amman_file.utf8_lossy()
+  for (before, after) in changes {
+    expect text.count(before) == 1
+    text = text.replace(before, after)
+  }
+
+  text
+}
+
+pub fn amman(changes: [(Str, Str)] = []) -> Plan { saved.decode(amman_text(changes)) }
 
 // Reads an outline that has a line for each person, indented by two spaces for each level. After
 // the name, `!` marks them unreachable, `+Ann` gives Ann their phone list, `-` takes it from their

@@ -1,0 +1,83 @@
+// What the coordinator sees in the example office, on the screen and on the cards.
+import ./app { App }
+import ./cards
+import ./cascade { Row }
+import ./edits
+import ./people { Id }
+import ./samples { amman, shape }
+import ./tree { Plan }
+import ./typing { after_typing, down }
+import ./wording
+
+fn row_of(app: App, name: Str) -> Row {
+  app.cascade.rows.first_where(row => row.person.name.starts_with(name)) else panic("no {name}")
+}
+
+// What the table's column "Hears" says of a person.
+fn hears(app: App, name: Str) -> Text {
+  wording.brief_outcome(app.cascade.value, row_of(app, name))
+}
+
+fn marked(take plan: Plan, ids: [Int]) -> Plan {
+  for id in ids { edits.toggle_unreachable(edit plan, Id(id)) }
+  plan
+}
+
+// Each card on one line.
+fn card_texts(plan: Plan) -> List<Text> {
+  cards.make(plan).map(card => card.lines().map(line => line.trim()).join(" "))
+}
+
+const below_layla: List<Text> = ["Nour", "Yousef", "Dilan", "Faris", "Salma"]
+
+test "someone with no number isn't called, and nobody inherits their list" {
+  plan = amman([("06 555 0110", each("", "   ", "\u{200b}"))])
+  (app, screen) = after_typing(marked(plan, if each(false, true) { [10] } else { [] }), [])
+  expect screen.contains("9 of 15 hear within 15 min")
+  expect screen.contains("Not reached (6): Layla Mansour, Nour Saleh, Yousef Darwish")
+  expect hears(app, "Layla") == "no number"
+  expect below_layla.all(name => hears(app, name) == "cut off")
+}
+
+test "erasing a number in the form does the same, and n says why" {
+  screen = after_typing(amman(), [down.repeat(9), "e\r\x15\r\r", "n"]).1
+  expect screen.contains("9 of 15 hear within 15 min")
+  expect screen.contains("Has no number, so Rania Haddad can't call.")
+  expect not screen.contains("Layla Mansour, tel")
+}
+
+test "the cards don't count on a blank number" {
+  texts = card_texts(amman([("06 555 0110", each("", "   ", "\u{200b}"))]))
+  expect texts[0].ends_with("4. Layla Mansour: no number. Tell the coordinator.")
+  expect texts[9].contains("Layla Mansour, tel ___________")
+  for at, text in texts {
+    expect text.contains("the news won't reach you") == (at >= 9)
+  }
+}
+
+test "the person at the top needs no number" {
+  expect after_typing(amman([("06 555 0101", "")]), []).1.contains("All 15 hear within 27 min")
+}
+
+test "automatic ordering allows for a blank number" {
+  plan = amman([("06 555 0114", "")])
+  expect after_typing(plan, []).1.contains("13 of 15 hear within 21 min")
+
+  (app, screen) = after_typing(plan, ["o"])
+  expect screen.contains("13 of 15 hear within 15 min") and hears(app, "Dilan") == "15 min"
+  expect app.plan.head?.calls.map(below => below.person.name)
+    == ["Omar Khalil", "Tom Okello", "Layla Mansour", "Huda Nasser"]
+  expect shape(app.plan.value).contains("Yousef Darwish(Faris Obeidat(Salma Zoubi) Dilan Hasan)")
+}
+
+test "an inherited call to a blank number takes no time" {
+  (app, screen) = after_typing(marked(amman([("06 555 0111", "")]), [10]), [])
+  expect row_of(app, "Layla").outcome is :called(call) and (call.start, call.end) == (9, 10)
+  expect hears(app, "Nour") == "no number" and hears(app, "Yousef") == "13 min from Rania Haddad"
+  expect screen.contains("13 of 15 hear within 22 min")
+}
+
+test "no number gives way to no shared language, and comes before no phone list" {
+  expect hears(App(marked(amman([("06 555 0113", "")]), [12])), "Dilan") == "no shared language"
+  expect hears(App(marked(amman([("06 555 0105", "")]), [3, 4])), "Idriss") == "no number"
+}
