@@ -43,8 +43,9 @@ pub spec fn covers_call(step: Step, holder: Person, at: Int, rows: [Row]) -> Boo
     and match step.if_no_answer {
       :carry_on => step.language is none or list_of(rows, at).size == 0
       :no_phone_list => not step.person.list_holders.has(holder.id)
-      :take_over(more) =>
-        step.person.list_holders.has(holder.id) and covers_list(more, holder, at, rows)
+      :take_over(more) => step.person.has_number()
+        and step.person.list_holders.has(holder.id)
+        and covers_list(more, holder, at, rows)
     }
 }
 

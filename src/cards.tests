@@ -1,5 +1,5 @@
 import ./people { Id, Language }
-import ./samples { Draw, drawn_plan, plan_of }
+import ./samples { Draw, drawn_plan, has_digits, plan_of }
 import ./tree { Branch, Timing }
 
 const office = """
@@ -69,8 +69,9 @@ test "a card warns someone whom the news can't reach" {
 test "everyone has a card, and a page breaks only between cards" (draws: List<Draw>) {
   cards = make(drawn_plan(draws))
   pages = sheet(cards).split('\x0c').list()
-  for at in 0..draws.size {
-    expect pages.count(page => page.contains("PHONE TREE\nP{at}., tel 555 {100 + at}\n")) == 1
+  for at, draw in draws {
+    number = if draw.number % 5 == 4 { "___________" } else { "555 {100 + at}" }
+    expect pages.count(page => page.contains("PHONE TREE\nP{at}., tel {number}\n")) == 1
   }
 
   for card in cards {
@@ -99,7 +100,7 @@ fn follow(
   edit calls: List<(Int, Id, Id)>,
 ) {
   for step in steps {
-    if step.language is none { continue }
+    if step.language is none or not has_digits(step.person) { continue }
     called = step.person.id
     calls.push((minute, holder, called))
     if away.has(called) {
@@ -165,7 +166,9 @@ fn cut_up(printed: Str) -> List<Printed> {
   pieces.filter(piece => not piece.is_empty()).map(piece => read_card(piece))
 }
 
-fn name_and_number(person: Person) -> Text { "{person.name}, tel {person.phone}" }
+fn name_and_number(person: Person) -> Text {
+  "{person.name}, tel {if has_digits(person) { person.phone } else { "___________" }}"
+}
 
 data Dialed { start: Int, end: Int, caller: Person, called: Person }
 
@@ -200,9 +203,17 @@ fn Drill.go_down(
       continue
     }
 
+    if instruction.strip_suffix(": no number. Tell the coordinator.") is some(name) {
+      skipped = @staff.first_where(person => person.name == name) else panic("no {name}")
+      expect not has_digits(skipped) and holder.shares_language(skipped)
+      @reported.push(skipped)
+      continue
+    }
+
     (who, some(rest)) = instruction.cut_text(" (") else panic("can't read {instruction}")
     (language, some(if_no_answer)) = rest.cut(')') else panic("can't read {instruction}")
     called = @staff.first_where(person => name_and_number(person) == who) else panic("no {who}")
+    expect has_digits(called)
     expect [holder, called].all(person => person.languages.any(spoken => spoken.name == language))
 
     end = minute + if called.is_unreachable { @timing.missed } else { @timing.answered }

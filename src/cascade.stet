@@ -107,10 +107,11 @@ spec fn is_possible(rows: [Row], row: Row, call: Call) -> Bool {
   heard <= call.start < call.end
     and not caller.person.is_unreachable
     and can_talk(caller.person, row.person)
-    and has_number(rows, call.caller, row)
+    and row.person.has_number()
+    and has_list(rows, call.caller, row)
 }
 
-spec fn has_number(rows: [Row], caller: Int, row: Row) -> Bool {
+spec fn has_list(rows: [Row], caller: Int, row: Row) -> Bool {
   owner = row.parent else return false
   0 <= caller < rows.size
     and owner < rows.size
@@ -140,7 +141,7 @@ spec fn falls_to(rows: [Row], row: Row, caller: Int) -> Bool {
     :called(call) => call.caller == caller
     :blocked(who, :no_shared_language) =>
       who == caller and not can_talk(rows[caller].person, row.person)
-    :blocked(who, :no_phone_list) => who == caller and not has_number(rows, caller, row)
+    :blocked(who, :no_phone_list) => who == caller and not has_list(rows, caller, row)
     :first | :cut_off => false
   }
 }

@@ -1,5 +1,5 @@
 import ./people { Id }
-import ./samples { Draw, drawn_plan, plan_of }
+import ./samples { Draw, drawn_plan, has_digits, plan_of }
 
 // Each person, with the minute that they hear or why they don't.
 fn times(outline: Str) -> Text {
@@ -66,7 +66,7 @@ test "a missed call at the end doesn't delay the finish" {
 expect Cascade(Plan {}).rows.is_empty()
 
 // A model that acts the cascade out a minute at a time. Each person who has heard keeps a queue of
-// calls, with whether they have each number.
+// calls, with whether they have the list that each is on.
 data Phone { owner: Person, queue: List<(Branch, Bool)>, on_line: Branch? = none, until: Int = 0 }
 
 fn phone_of(branch: Branch) -> Phone {
@@ -93,7 +93,8 @@ fn act_out(head: Branch, timing: Timing) -> Map<Id, (Id, Int)> {
     phones.append(woken)
     for edit phone in phones {
       while phone.on_line is none and not phone.queue.is_empty() {
-        (next, has_number) = phone.queue.remove(0)
+        (next, has_list) = phone.queue.remove(0)
+        has_number = has_list and has_digits(next.person)
         spoken = phone.owner.languages.map(language => language.name)
         if has_number and next.person.languages.any(language => spoken.has(language.name)) {
           phone.until =

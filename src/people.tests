@@ -31,3 +31,8 @@ test "languages match exactly if they read the same" (first: List<Piece>, second
   expect person.speaks(Language(seen(first)))
   expect person.speaks(Language(typed(second))) == (seen(first) == seen(second))
 }
+
+test "a number is blank exactly if there's nothing to see in it" (pieces: List<Piece>) {
+  person = Person { id: Id(1), name: "Ann", phone: typed(pieces), languages: [Language("Arabic")] }
+  expect person.has_number() == not seen(pieces).is_empty()
+}

@@ -77,8 +77,13 @@ fn branch_shape(branch: Branch) -> Text {
 pub type Speaks = arabic | english | both | all_three
 
 // A generated person. Their caller is one of the people before them, and each bit of `lacks_list`
-// takes their phone list from some of the others.
-pub data Draw { caller: u8, speaks: Speaks, is_unreachable: Bool, lacks_list: u8 }
+// takes their phone list from some of the others. One `number` in five is blank.
+pub data Draw { caller: u8, speaks: Speaks, is_unreachable: Bool, lacks_list: u8, number: u8 }
+
+const blank_numbers: List<Text> = ["", " \u{a0}", "\u{200b}"]
+
+// Whether someone in one of these trees can be dialed, without asking the code that's being tested.
+pub fn has_digits(person: Person) -> Bool { person.phone.bytes.any(byte => byte.is_digit()) }
 
 // The first person always answers, since nothing at all happens if they don't.
 pub fn drawn_plan(draws: [Draw], timing: Timing = Timing {}) -> Plan {
@@ -97,7 +102,7 @@ fn drawn_branch(draws: [Draw], at: Size) -> Branch {
   var person = Person {
     id: Id(at + 1),
     name: "P{at}.",
-    phone: "555 {100 + at}",
+    phone: if draw.number % 5 == 4 { blank_numbers[draw.number % 3] } else { "555 {100 + at}" },
     languages: languages.map(name => Language(name)),
     is_unreachable: draw.is_unreachable and at > 0,
   }

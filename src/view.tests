@@ -1,4 +1,4 @@
-import ./samples { Draw, drawn_plan, plan_of, shape }
+import ./samples { Draw, drawn_plan, has_digits, plan_of, shape }
 import ./tree { Plan, Timing }
 import ./typing { Action, after_typing, down, escape, left, render, right, up }
 
@@ -267,6 +267,7 @@ test "the screen shows each person's place and time, and names just those who do
   session.send_keys("n", uses_alt: false)
   listed = render(edit session, edit app)
   for row in cascade.rows[1..] {
-    expect listed.contains("{row.person.name}, tel {row.person.phone}") == (row.heard_at() is none)
+    number = if has_digits(row.person) { ", tel {row.person.phone}" } else { "  " }
+    expect listed.contains("│ {row.person.name}{number}") == (row.heard_at() is none)
   }
 }
