@@ -18,9 +18,6 @@
    all missed ones. The coordinator sets both.
 5. **What if the person at the top is unreachable?** They have no caller to inherit their calls, so
    nobody hears and everyone is named.
-6. **Should someone whose number is blank count as reached?** Here they do, and the cards leave a
-   gap to fill in by hand. In rule 2, having a number means having the phone list that it's on.
-   So the screen can say "Everyone is reached" when nobody knows a number. They could be named instead.
 7. **Should a tree that can't be saved go to a second file?** Here it's only printed at the end, so
    closing the terminal's window loses every change since "Not saved" appeared.
 8. **Should `--cards OUT` refuse to replace another office's tree?** Here it replaces any file but
@@ -32,7 +29,8 @@
 
 ## Rules that must always hold
 1. Nobody makes two calls at once, or calls anyone before they've heard the news themselves.
-2. Nobody is counted on to call a person they share no language with, or have no number for.
+2. Nobody is counted on to call a person they share no language with, whose number is blank, or
+   whose number is on a phone list that they lack. That goes for the screen and for the cards.
 3. When someone doesn't answer, their caller takes over their calls.
 4. Everyone either hears the news or is named as not reached.
 5. Automatic ordering never changes who calls whom, and when everyone answers, no other order of
@@ -45,10 +43,14 @@
 - A person hears at the end of their call. The finish is when the last person hears, even if a
   missed call comes later.
 - A call takes 3 minutes and a missed one 1, until the coordinator sets them, from 1 to 999 each.
-- A call that can't be made, for want of a language or a phone list, takes no time.
+- A call that can't be made, for want of a language, a number or a phone list, takes no time. If
+  several are wanting, the first of those is given as the reason.
 - Everyone needs a name and at least one language, and a file in which someone lacks either isn't
-  opened. The number may be blank, which doesn't affect the times. Two people may have the same name.
-- Invisible characters alone don't make a name or a language.
+  opened. Two people may have the same name.
+- A number may be blank, but then that person isn't called, and their caller's card says to tell the
+  coordinator. The person at the top needs no number. Their own card, and those of the people on
+  their list, leave a gap for it.
+- Spaces and invisible characters alone don't make a name, a number or a language.
 - Languages match by their names, ignoring case, invisible characters and how widely the words are
   spaced. "Arabic" and "العربية" are different languages.
 - A language in a hand-written file may have a comma in its name. It stays one language until that

@@ -1,9 +1,9 @@
 # Field Office Phone Tree
 
 A full-screen terminal program for planning who phones whom with urgent news. It works out when
-each person hears, allowing for call order, shared languages, phone lists and people who don't
-answer. It names anyone who isn't reached, finds the fastest call order, and makes a pocket card
-for everyone.
+each person hears, allowing for call order, shared languages, blank numbers, phone lists and people
+who don't answer. It names anyone who isn't reached, finds the fastest call order, and makes a pocket
+card for everyone.
 
     stet build
     cp examples/amman.json office.json
@@ -45,9 +45,10 @@ The proofs are about work that finishes. They don't show that the program never 
 - A call takes the time that was set for an answered or a missed one. It starts as soon as the
   caller has heard and has ended their call before it.
 - Every caller shares a language with the person called, and has the phone list for any call that
-  they inherit. That says nothing about a number that was left blank.
+  they inherit. Nobody whose number is blank is called.
 - The calls on a person's list fall to them if they hear, and to whoever called them if they don't
-  answer. Each is made unless a language or a phone list is missing.
+  answer. Each is made unless a language, a number or a phone list is missing, and the first of
+  those that's missing is the reason.
 - Someone is on the list of those not reached exactly if they're unreachable or nobody calls them.
   The finish is when the last person hears.
 - The times that the screen draws from are always those of the current plan.
@@ -57,8 +58,9 @@ order of the same tree finishes sooner, whoever was marked when it ran.
 
 **The cards.** Everyone has one, with their caller and the minute that they hear when everyone
 answers. It has their whole list in order, with a shared language for each call that has one. It
-goes on to the list of someone they'd call only if they have that phone list, and then has all of
-it. These proofs stop before the card is put into words.
+goes on to the list of someone they'd call only if that person has a number and they have that phone
+list, and then has all of it. These proofs stop before the card is put into words, so it's only
+tested that a card says "no number" in place of a call.
 
 **Edits.** Adding, moving or reordering people loses and repeats nobody, and changes nobody's name,
 number, languages or mark. Removing someone does none of that to anyone else. Clearing the marks
@@ -77,7 +79,7 @@ A file or a form is refused if someone has no name or no language, or a time isn
 A file is also refused if it isn't one tree, in which everyone has their own id.
 
 ## What's only tested
-- Which language names count as the same, and which names count as blank.
+- Which language names count as the same, and which names and numbers count as blank.
 - The printed cards. A test reads the sheet and acts it out, and compares the calls and the
   promised minutes with the cascade's.
 - Where an edit puts people, when it's refused and who is given a phone list, along with correcting

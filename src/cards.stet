@@ -3,7 +3,7 @@
 import extra/tui
 import ./cascade { Cascade, Row }
 import ./edits
-import ./people { Person, can_talk }
+import ./people { Person, can_call, can_talk }
 import ./tree { Plan, without_marks }
 
 // At ten characters to the inch, a card is about as wide as a pocket notebook.
@@ -15,7 +15,8 @@ const page_lines = 60
 // `row` is where the holder stands when everyone answers.
 pub data Card { row: Row, caller: Person?, steps: List<Step> }
 
-// A person for the card's holder to call, in `language` if they share one.
+// A person for the card's holder to call, in `language`, unless they share none or the number is
+// blank.
 pub data Step { person: Person, language: Text?, if_no_answer: Fallback }
 
 pub type Fallback = carry_on | take_over(List<Step>) | no_phone_list
@@ -41,7 +42,7 @@ pub spec fn covers_call(step: Step, holder: Person, at: Int, rows: [Row]) -> Boo
   rows.get(at)?.person == step.person
     and is_shared(step.language, holder, step.person)
     and match step.if_no_answer {
-      :carry_on => step.language is none or list_of(rows, at).size == 0
+      :carry_on => not can_call(holder, step.person) or list_of(rows, at).size == 0
       :no_phone_list => not step.person.list_holders.has(holder.id)
       :take_over(more) => step.person.has_number()
         and step.person.list_holders.has(holder.id)
@@ -95,7 +96,9 @@ fn steps_for(holder: Person, owner: Size, rows: [Row], lists: [List<Size>]) -> L
 
     person = rows[at].person
     language = shared_language(holder, person)
-    if_no_answer: Fallback = if language is none or lists[at].is_empty() {
+    if_no_answer: Fallback = if language is none
+        or not person.has_number()
+        or lists[at].is_empty() {
       :carry_on
     } else if person.list_holders.has(holder.id) {
       :take_over(steps_for(holder, at, rows, lists))
@@ -151,6 +154,11 @@ fn add_steps(edit lines: List<Text>, steps: [Step], missed: Str = "", indent: Si
       continue
     }
 
+    if not step.person.has_number() {
+      add_wrapped(edit lines, label, words("{step.person.name}: no number. Tell the coordinator."))
+      continue
+    }
+
     add_wrapped(edit lines, label, contact(step.person) + words("({language})"))
     match step.if_no_answer {
       :carry_on => {}
@@ -168,8 +176,7 @@ fn words(text: Str) -> List<Text> { text.words().map(word => "{word}") }
 // The number is one piece, so that it's never split over two lines. A missing one leaves a blank to
 // fill in by hand.
 fn contact(person: Person) -> List<Text> {
-  words("{person.name},")
-    + ["tel {if person.phone.is_empty() { "___________" } else { person.phone }}"]
+  words("{person.name},") + ["tel {if person.has_number() { person.phone } else { "___________" }}"]
 }
 
 // Nothing is cut off: a piece that's too long for a line runs past the edge.

@@ -51,7 +51,7 @@ test "the minute on a card follows the plan's call times" {
   expect make(plan)[3].lines().join(" ").contains("by minute 21 from Cy")
 }
 
-test "a missing number leaves a blank to fill in" {
+test "a missing number isn't called, and leaves a blank on its owner's card" {
   var plan = plan_of("Ann\n  Bo")
   edits.set_details(edit plan, Id(2), edits.Details {
     name: "Bo",
@@ -59,7 +59,8 @@ test "a missing number leaves a blank to fill in" {
     languages: [Language("Arabic")],
   })
 
-  expect make(plan)[0].lines().has("1. Bo, tel ___________ (Arabic)")
+  expect make(plan)[0].lines().has("1. Bo: no number. Tell the coordinator.")
+  expect make(plan)[1].lines().has("Bo, tel ___________")
 }
 
 test "a card warns someone whom the news can't reach" {

@@ -1,6 +1,6 @@
 // Works out when each person hears the news, or why they don't. Times are minutes after the head of
 // the tree has it.
-import ./people { Person, can_talk }
+import ./people { Person, can_call, can_talk }
 import ./tree {
   Branch, Plan, Timing, all_answer, calls_made, everyone, list_parents, list_rounds, parents,
   rounds,
@@ -9,7 +9,8 @@ import ./tree {
 // `caller` is a row of the cascade.
 pub data Call { caller: Size, start: Int, end: Int }
 
-pub type Obstacle = no_shared_language | no_phone_list
+// If several stand in the way of a call, the first of these is the one that's given.
+pub type Obstacle = no_shared_language | no_number | no_phone_list
 
 pub type Outcome =
   | first                                 // They're the head of the tree.
@@ -141,7 +142,11 @@ spec fn falls_to(rows: [Row], row: Row, caller: Int) -> Bool {
     :called(call) => call.caller == caller
     :blocked(who, :no_shared_language) =>
       who == caller and not can_talk(rows[caller].person, row.person)
-    :blocked(who, :no_phone_list) => who == caller and not has_list(rows, caller, row)
+    :blocked(who, :no_number) =>
+      who == caller and can_talk(rows[caller].person, row.person) and not row.person.has_number()
+    :blocked(who, :no_phone_list) => who == caller
+      and can_call(rows[caller].person, row.person)
+      and not has_list(rows, caller, row)
     :first | :cut_off => false
   }
 }
@@ -217,7 +222,7 @@ fn Cascade.add_branch(edit self, branch: Branch, parent: Size?) {
     spec so_far = list_rounds(branch.person, branch.calls[..done])
 
     prove if all_answer(branch) {
-      if added.rows[at].heard_at() is some(heard) and can_talk(branch.person, below.person) {
+      if added.rows[at].heard_at() is some(heard) and can_call(branch.person, below.person) {
         row.outcome is :called(call)
           and call.caller == at
           and call.end == heard + @timing.answered * (made + 1)
@@ -273,6 +278,7 @@ fn Cascade.next_call(self, owner: Size, person: Person) -> Outcome {
     return :blocked(caller, :no_shared_language)
   }
 
+  if not person.has_number() { return :blocked(caller, :no_number) }
   if caller != owner and not @rows[owner].person.list_holders.has(@rows[caller].person.id) {
     return :blocked(caller, :no_phone_list)
   }

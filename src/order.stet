@@ -1,6 +1,6 @@
 // Automatic ordering. Each caller first calls the person whose branch takes longest to finish.
 import ./cascade { Cascade }
-import ./people { Person, can_talk }
+import ./people { Person, can_call }
 import ./tree { Branch, Plan, Timing, calls_made, list_rounds, rounds, unmarked }
 
 part proofs/order
@@ -77,7 +77,7 @@ fn count_rounds(branch: Branch) -> Int {
   for done, below in branch.calls {
     invariant made == calls_made(branch.person, branch.calls[..done])
 
-    if branch.person.shares_language(below.person) {
+    if branch.person.shares_language(below.person) and below.person.has_number() {
       made += 1
       longest = max(longest, made + count_rounds(below))
     }

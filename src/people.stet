@@ -52,6 +52,11 @@ pub spec fn can_talk(a: Person, b: Person) -> Bool {
   }
 }
 
+// Whether `caller` can make a call to `called` that's on their own list.
+pub spec fn can_call(caller: Person, called: Person) -> Bool {
+  can_talk(caller, called) and called.has_number()
+}
+
 pub fn Person.speaks(self, language: Language) -> Bool {
   @languages.any(spoken => spoken.key == language.key)
 }

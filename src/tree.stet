@@ -1,5 +1,5 @@
 // The plan: who calls whom, in what order, and how long a call takes.
-import ./people { Person, can_talk }
+import ./people { Person, can_call }
 
 // A person, and the people that they call, in order.
 pub data Branch { person: Person, calls: List<Branch> = [] }
@@ -59,7 +59,7 @@ pub spec fn list_rounds(caller: Person, calls: [Branch]) -> Int {
   if calls.size == 0 { return 0 }
   last = calls[calls.size - 1]
   before = list_rounds(caller, calls[..calls.size - 1])
-  if can_talk(caller, last.person) {
+  if can_call(caller, last.person) {
     max(before, calls_made(caller, calls) + rounds(last))
   } else {
     before
@@ -67,5 +67,5 @@ pub spec fn list_rounds(caller: Person, calls: [Branch]) -> Int {
 }
 
 pub spec fn calls_made(caller: Person, calls: [Branch]) -> Int {
-  calls.count(below => can_talk(caller, below.person))
+  calls.count(below => can_call(caller, below.person))
 }

@@ -67,7 +67,7 @@ test "a form with a mistake stays open, and Esc drops it" {
 }
 
 test "a language that's pasted with an invisible character is still shared" {
-  expect screen_after(["aGus\r\r\u{feff}Arabic\u{200b}\r"]).contains("All 6 hear")
+  expect screen_after(["aGus\r7\r\u{feff}Arabic\u{200b}\r"]).contains("All 6 hear")
 }
 
 test "a name or a language with nothing to see in it is refused" {

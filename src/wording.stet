@@ -23,6 +23,7 @@ pub fn brief_outcome(cascade: Cascade, row: Row) -> Text {
     :called(call) if call.caller == row.parent => "{call.end} min"
     :called(call) => "{call.end} min from {name(cascade, call.caller)}"
     :blocked(_, :no_shared_language) => "no shared language"
+    :blocked(_, :no_number) => "no number"
     :blocked(_, :no_phone_list) => "no phone list"
     :cut_off => "cut off"
   }
@@ -44,6 +45,8 @@ pub fn full_outcome(cascade: Cascade, row: Row) -> Text {
     :called(call) => "Hears from {caller_name(cascade, call.caller, owner)} by minute {call.end}."
     :blocked(caller, :no_shared_language) =>
       "Shares no language with {caller_name(cascade, caller, owner)}."
+    :blocked(caller, :no_number) =>
+      "Has no number, so {caller_name(cascade, caller, owner)} can't call."
     :blocked(caller, :no_phone_list) =>
       "{name(cascade, caller)} inherits the call, but has no phone list for {name(cascade, owner)}."
     :cut_off => "Nobody makes the calls on {name(cascade, owner)}'s list."
@@ -61,5 +64,5 @@ fn caller_name(cascade: Cascade, caller: Size, owner: Size) -> Text {
 // Without "tel" before it, a number that follows an Arabic name is drawn with its groups of digits
 // in the opposite order.
 pub fn name_and_phone(person: Person) -> Text {
-  if person.phone.is_empty() { person.name } else { "{person.name}, tel {person.phone}" }
+  if person.has_number() { "{person.name}, tel {person.phone}" } else { person.name }
 }

@@ -67,7 +67,7 @@ fn large_office(width: Int, minutes: Int) {
   staff = List.filled_by(large_size, id => {
     caller = if id == 0 { "null" } else { "{(id - 1) / width}" }
     holders = if id == 0 { "" } else { caller }
-    "\{\"id\":{id},\"name\":\"P{id}\",\"languages\":[\"Arabic\"],\"caller\":{caller},\"list_holders\":[{holders}]}"
+    "\{\"id\":{id},\"name\":\"P{id}\",\"phone\":\"555 {id}\",\"languages\":[\"Arabic\"],\"caller\":{caller},\"list_holders\":[{holders}]}"
   })
 
   io.save(

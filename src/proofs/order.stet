@@ -7,7 +7,7 @@ part of order
 
 // How many of the calls that can be made start a branch of at least `least` rounds.
 spec fn long_calls(caller: Person, calls: [Branch], least: Int) -> Int {
-  calls.count(below => can_talk(caller, below.person) and rounds(below) >= least)
+  calls.count(below => can_call(caller, below.person) and rounds(below) >= least)
 }
 
 proof fn long_calls_take_time(caller: Person, calls: [Branch], least: Int) {
@@ -120,7 +120,7 @@ proof fn marks_keep_list_rounds(
   require calls.size == others.size
   require every at in 0..calls.size {
     rounds(others[at]) == rounds(calls[at])
-      and can_talk(cleared, others[at].person) == can_talk(caller, calls[at].person)
+      and can_call(cleared, others[at].person) == can_call(caller, calls[at].person)
   }
 
   claim calls_made(cleared, others) == calls_made(caller, calls)
