@@ -4,8 +4,10 @@ import system { FakeDisk, FakeEnv, FakeLog, FakeStdin, FakeStdout }
 import tasks
 import unix { FakeTerminal }
 import extra/tui
-import ./samples { plan_of, shape }
-import ./typing { Action, after_typing }
+import ./cascade { Cascade }
+import ./samples { amman_text, plan_of, shape }
+import ./typing { Action, after_typing, down }
+import ./wording
 
 fn disk_with_tree() -> FakeDisk {
   var disk = FakeDisk.new()
@@ -22,6 +24,8 @@ fn last_screen() -> Text {
   _ = pane.push(Stdout.out.cut_bytes("\x1b[?1049l").0)
   pane.frame(0).text()
 }
+
+const no_copy = "No spare copy could be written either"
 
 with Env = FakeEnv { vars: Map(), arguments: ["tree.json"] },
   Fs, Disk, FileInfo, FileControl = disk_with_tree(),
@@ -180,6 +184,71 @@ test "a save that failed is tried again at the end" {
   )
 
   expect code == 0 and last_screen().contains("Not saved") and saved_shape() == "Ann(Cy(Di) Bo)"
+}
+
+fn spare_names() -> List<Text> {
+  Fs.files.keys().filter(name => name.contains(".unsaved")).sorted()
+}
+
+// Runs main, and meanwhile does what someone outside the program would, from a second after it
+// starts.
+fn main_while(outside: concurrent fn() fails io.Error | saved.Damaged) -> u8 {
+  (code, _) = tasks.all(
+    () => main(),
+    () => {
+      _ = tasks.sleep(1s)
+      outside()
+    },
+  )
+
+  code
+}
+
+test "work that can't be saved is in a spare copy at once, and an older copy is left alone" {
+  run_as_written()
+  has_older = each(false, true)
+  name = if has_older { "office.json.unsaved-2" } else { "office.json.unsaved" }
+  Env.arguments = ["office.json"]
+  io.save("office.json", amman_text())
+  if has_older { io.save("office.json.unsaved", amman_text()) }
+
+  // Huda is last once the lists are ordered.
+  Stdin.after(2s, "o")
+  Stdin.after(4s, "{down.repeat(14)}x")
+  Stdin.after(6s, "q")
+  code = main_while(() => {
+    io.save("office.json", amman_text() + "\n")
+    _ = tasks.sleep(2s)
+    expect last_screen().contains("Not saved")
+    expect last_screen().contains("A spare copy is in {name}.")
+
+    // This is what a kill would leave.
+    _ = tasks.sleep(2s)
+    expect spare_names().size == if has_older { 2 } else { 1 }
+    copied = Cascade(saved.decode(Fs.files[name]))
+    expect wording.summary(copied) == "14 of 15 hear within 15 min"
+    expect copied.unreached().map(row => row.person.name) == ["Huda Nasser"]
+  })
+
+  expect code == 1 and io.read_text("office.json") == amman_text() + "\n"
+  expect Log.lines.any(line => line.contains("A spare copy is in {name}."))
+  if has_older { expect io.read_text("office.json.unsaved") == amman_text() }
+}
+
+test "it says so if no spare copy can be written either" {
+  run_as_written()
+  Fs.free_bytes = 0
+  Stdin.after(1s, "o")
+  Stdin.after(2s, "q")
+  expect main() == 1 and Stdout.out.contains(`"people"`) and spare_names().is_empty()
+  expect last_screen().contains("Not saved") and last_screen().contains(no_copy)
+  expect Log.lines.any(line => line.contains(no_copy))
+}
+
+test "a run in which no save fails makes no copy" {
+  run_as_written()
+  Stdin.after(1s, "oxuq")
+  expect main() == 0 and Fs.files.keys() == ["tree.json"]
 }
 
 test "it stops if the file can't be read" {
