@@ -251,6 +251,84 @@ test "a run in which no save fails makes no copy" {
   expect main() == 0 and Fs.files.keys() == ["tree.json"]
 }
 
+// What happens outside the program before a key is pressed.
+type Mishap =
+  | nothing
+  | tree_edited
+  | disk_filled
+  | disk_freed
+  | copy_edited
+  | copy_removed
+  | next_name_taken
+
+// What the test knows of the files. `copy_name` is the spare copy that's still the program's own.
+data Outside { is_tree_edited: Bool = false, copy_name: Text? = none }
+
+fn first_free_name() -> Text {
+  names = List.filled_by(20, at => "tree.json.unsaved{if at == 0 { "" } else { "-{at + 1}" }}")
+  names.first_where(name => not Fs.files.has(name)) else panic("there are too many copies")
+}
+
+fn Outside.cause(edit self, mishap: Mishap) {
+  match mishap {
+    :nothing => {}
+    :tree_edited => {
+      Fs.files["tree.json"] = concat([Fs.files["tree.json"], "\n"])
+      @is_tree_edited = true
+    }
+    :disk_filled => Fs.free_bytes = 0
+    :disk_freed => Fs.free_bytes = 1_000_000
+    :copy_edited => if @copy_name.take() is some(name) {
+      Fs.files[name] = concat([Fs.files[name], "\n"])
+    }
+    :copy_removed => if @copy_name.take() is some(name) { _ = Fs.files.swap_remove(name) }
+    :next_name_taken => Fs.files[first_free_name()] = []
+  }
+}
+
+type Mishaps = List<(Mishap, Action)> where it.size <= 8
+
+test "each change is on disk at once or the screen says so, and no other file is touched" (
+  starts_edited: Bool,
+  steps: Mishaps,
+) {
+  run_as_written()
+  set_time_limit(120s)
+  start = plan_file.open("tree.json").1
+  keys = steps.map(((_, action)) => action.keys)
+  for at, typed in keys { Stdin.after(2s * (at + 1), typed) }
+  Stdin.after(2s * (keys.size + 1), "\x03")
+
+  _ = main_while(() => {
+    var outside = Outside {}, revision = 0
+    if starts_edited { outside.cause(:tree_edited) }
+    for at, (mishap, _) in steps {
+      outside.cause(mishap)
+      var expected = copy Fs.files
+      spare = outside.copy_name else first_free_name()
+      is_full = Fs.free_bytes == 0
+      _ = tasks.sleep(2s)
+
+      app = after_typing(start, keys[..at + 1]).0
+      if replace(edit revision, app.revision) != app.revision {
+        screen = last_screen()
+        written = saved.encode(app.plan.value).into_bytes()
+        expect screen.contains("Not saved") == (is_full or outside.is_tree_edited)
+        expect screen.contains(no_copy) == is_full
+        expect screen.contains("A spare copy is in {spare}.")
+          == (outside.is_tree_edited and not is_full)
+        if not is_full and outside.is_tree_edited {
+          (expected[spare], outside.copy_name) = (written, spare)
+        } else if not is_full {
+          expected["tree.json"] = written
+        }
+      }
+
+      expect Fs.files == expected
+    }
+  })
+}
+
 test "it stops if the file can't be read" {
   run_as_written()
   io.make_folders("office")
