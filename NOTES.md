@@ -18,8 +18,6 @@
    all missed ones. The coordinator sets both.
 5. **What if the person at the top is unreachable?** They have no caller to inherit their calls, so
    nobody hears and everyone is named.
-7. **Should a tree that can't be saved go to a second file?** Here it's only printed at the end, so
-   closing the terminal's window loses every change since "Not saved" appeared.
 8. **Should `--cards OUT` refuse to replace another office's tree?** Here it replaces any file but
    the tree that's open, without asking.
 9. **Should the cards and the phone list dialog tell apart two people with the same name?** Here that
@@ -38,6 +36,9 @@
 6. Everyone gets a pocket card, and following the cards gives the calls that the screen shows.
 7. The tree isn't lost: rearranging it drops nobody, and saving never overwrites a file that the
    program couldn't read or that someone else has changed.
+8. Each change is on disk at once, in the tree's file or a spare copy, or the screen says that it's
+   in neither.
+9. A spare copy never replaces a file that holds other work, and the program never deletes one.
 
 ## Other rules
 - A person hears at the end of their call. The finish is when the last person hears, even if a
@@ -65,4 +66,8 @@
   that phone list.
 - Marks are saved with the tree. Undo goes back as far as the start of the run.
 - If a save fails, or something else has changed the file, the screen says so and the work goes on.
-  If it still can't be saved at the end, the tree is printed as JSON and the exit code is 1.
+  The file is tried again at each change. If it still can't be saved at the end, the tree is printed
+  as JSON, the closing message names the spare copy or says that there's none, and the exit code is 1.
+- A run keeps to one spare copy. If someone else changes, locks or removes it, the next failed save
+  takes the first free name, counting from `.unsaved` again. Anything takes a name, even an empty
+  file. A copy isn't updated once the tree's own file can be saved again.

@@ -13,6 +13,10 @@ That opens a made-up office of 15. Press `o`, and the time to reach everyone fal
 to 15. Then press Down and `x`, to see Rania take over Layla's calls. To start your own tree, name
 a file that doesn't exist yet. Each change is saved to it at once.
 
+If a save fails, or something else has changed the file, the tree goes to a spare copy beside it,
+which the screen names: office.json.unsaved, or if that's taken, office.json.unsaved-2, and so on.
+Open it like any other tree, and delete it when you no longer need it.
+
 | Key | What it does |
 |-|-|
 | ↑ ↓ | Select a person |
@@ -68,11 +72,13 @@ changes only the marks. The other proofs of edits say nothing about who has a ph
 
 **Saving.**
 - Each change to the plan, including an undo, raises its revision. A save is tried whenever the
-  revision has moved, and a problem is noted exactly if it fails.
+  revision has moved, and exactly if it fails, a problem is noted and a spare copy of that plan is
+  tried.
 - A file that can't be read as a tree isn't opened. A save asks to replace the file only if it holds
   what this run read or tried to write. Stet's library then checks that it's still unchanged.
-- Nothing is written but the tree and the cards, and the cards only after a check that their file
-  isn't the tree's.
+- A spare copy is saved in the same way, over this run's own copy or to a name that's missing.
+- Nothing is written but the tree, its spare copy and the cards, and the cards only after a check
+  that their file isn't the tree's.
 
 ## What's checked as it runs
 A file or a form is refused if someone has no name or no language, or a time isn't from 1 to 999.
@@ -89,6 +95,8 @@ A file is also refused if it isn't one tree, in which everyone has their own id.
 - That the file reads back as the plan on the screen, including with a failing disk and with several
   copies at once. If the screen's code crashes just after a save, that key is undone on the screen
   but not in the file.
+- Which name a spare copy takes, and that the screen and the closing message say where it is, or
+  that it couldn't be written.
 - The screen and its keys, including that it shows the times and names that were worked out. A
   script also drives the built program, with up to 5,000 people.
 

@@ -10,7 +10,7 @@ import extra/term_ui as ui
 import ./app { App }
 import ./cards
 import ./chart
-import ./plan_file { PlanFile }
+import ./plan_file { PlanFile, Spare }
 import ./saved
 import ./view
 
@@ -22,27 +22,50 @@ data Options {
 
 Options is cli.Cli { file as "FILE", cards as "--cards OUT" }
 
-// Nothing is written but the tree, which is checked for someone else's change, and the cards.
+// Nothing is written but the cards, and the tree and its spare copy, which are checked for someone
+// else's change.
 claim never uses files except [files.read, PlanFile.save, State.print_cards]
 
 // How long the program has to finish after a signal such as SIGTERM.
 const time_to_stop = 5s
 
+// Why the tree's file wasn't saved, and a sentence that says whether there's a spare copy.
+data SaveProblem { why: Text, spare_note: Text }
+
 data State {
   app: App,
   file: PlanFile,
+  spare: Spare,
   cards_path: Path,
   // The revision of the plan that was last saved, or that `save_problem` is about.
   tried_revision: Int = 0,
-  save_problem: Text? = none,
+  save_problem: SaveProblem? = none,
 }
 
 fn State.save(edit self) {
-  claim (@save_problem is none) == (PlanFile.save(plan: @app.plan.value) returned _)
+  // Either the tree's file is saved, or that fails, a problem is noted and a spare copy is tried.
+  claim (@save_problem is none) == (Spare.save never called)
+  claim before Spare.save(_, _) { PlanFile.save failed _ }
+  claim if @save_problem is none {
+    any PlanFile.save(file, plan) returned _ { file.path == @file.path and plan == @app.plan.value }
+  } else {
+    Spare.save(plan: @app.plan.value) called
+  }
 
   @tried_revision = @app.revision
   @save_problem = none
-  @file.save(@app.plan.value) catch e { @save_problem = "{e.unquoted()}" }
+  @file.save(@app.plan.value) catch e {
+    @save_problem = SaveProblem { why: e.unquoted(), spare_note: @save_spare() }
+  }
+}
+
+// Returns what to tell the user.
+fn State.save_spare(edit self) -> Text {
+  path = @spare.save(@app.plan.value) catch e {
+    return "No spare copy could be written either: {e.unquoted()}"
+  }
+
+  "A spare copy is in {path.display().trim_prefix("./")}."
 }
 
 // Returns what to tell the user.
@@ -76,7 +99,9 @@ fn show(edit state: State) {
   view.show(edit state.app)
   if state.tried_revision != state.app.revision { state.save() }
   if replace(edit state.app.wants_cards, false) { state.app.notice = state.print_cards() }
-  if state.save_problem is some(problem) { ui.text("Not saved: {problem}", style: chart.bad) }
+  if state.save_problem is some(problem) {
+    ui.text("Not saved: {problem.why}\n{problem.spare_note}", style: chart.bad)
+  }
 }
 
 // Takes over the terminal, runs the view until it ends, and then puts the terminal back.
@@ -105,7 +130,7 @@ fn main() -> u8 {
   }
 
   cards_path: Path = if options.cards is some(out) { out.path() } else { "pocket-cards.txt" }
-  var state = State { app: App(plan), file, cards_path }
+  var state = State { app: App(plan), spare: Spare(file), file, cards_path }
   ending = run_on_screen(edit state) catch e {
     return io.report(1, "phonetree: can't use the terminal: {e}")
   }
@@ -113,10 +138,8 @@ fn main() -> u8 {
   if state.save_problem is not none { state.save() }
   if state.save_problem is some(problem) {
     Console.print(saved.encode(state.app.plan.value))
-    return io.report(
-      1,
-      "phonetree: can't save the tree, so it's printed above: {system.unquoted_line(problem)}",
-    )
+    details = system.unquoted_line("{problem.why}. {problem.spare_note}")
+    return io.report(1, "phonetree: can't save the tree, so it's printed above: {details}")
   }
 
   match ending {

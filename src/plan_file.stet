@@ -1,4 +1,4 @@
-// The file that the plan is kept in.
+// The file that the plan is kept in, and the spare copy that takes it when that can't be saved.
 import file_changes
 import io
 import ./saved
@@ -62,3 +62,51 @@ pub fn PlanFile.save(edit self, plan: Plan) {
 }
 
 spec fn PlanFile.is_ours(self, bytes: [u8]?) -> Bool { bytes == @contents or bytes == @attempted }
+
+// `current` is the latest copy that this run has made.
+pub type Spare { tree_path: Path, current: PlanFile? = none }
+
+pub fn Spare.new(file: PlanFile) -> Spare { Spare { tree_path: file.path } }
+
+// Returns the path of the copy that now holds the plan.
+pub fn Spare.save(edit self, plan: Plan) -> Path {
+  // It only replaces its own copy. Any other file that it writes has to be missing.
+  claim before PlanFile.save(file, _) {
+    file == old @current or (file.contents is none and file.attempted is none)
+  }
+
+  claim if succeeds {
+    any PlanFile.save(file, written) returned _ { file.path == result and written == plan }
+  }
+
+  if edit @current is some(file) {
+    {
+      file.save(plan)
+      return file.path
+    } catch io.Error { reason: :changed | :denied | :is_folder | :not_file, .. } {}
+  }
+
+  var number = 0
+  loop {
+    number += 1
+    path = spare_path(@tree_path, number)
+    if io.exists(path) { continue }
+
+    var file = PlanFile { path, contents: none, attempted: none }
+    file.save(plan) catch e {
+      // Another program took the name first.
+      if e.reason is :changed { continue }
+
+      // A save that failed late has made the file all the same.
+      if io.exists(path) { @current = file }
+      fail e
+    }
+
+    @current = file
+    return path
+  }
+}
+
+fn spare_path(tree_path: Path, number: Int) -> Path {
+  if number == 1 { "{tree_path}.unsaved" } else { "{tree_path}.unsaved-{number}" }
+}

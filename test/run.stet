@@ -15,10 +15,12 @@ fn wait_for(terminal: net.Conn, edit screen: tui.Pane, text: Str) {
   }
 }
 
-// Runs the program on tree.json. Each step is some keys, and what the screen then has to show.
-fn play(steps: [(Str, Str)]) {
-  program = settings.program("PROGRAM") else panic("PROGRAM isn't set")
+fn program() -> exec.Command { settings.program("PROGRAM") else panic("PROGRAM isn't set") }
+
+// Starts a command on a terminal of its own.
+fn start(command: exec.Command, folder: Path = ".") -> exec.Child {
   options = exec.Start {
+    folder,
     input: :terminal,
     output: :terminal,
     rows: 24,
@@ -26,7 +28,13 @@ fn play(steps: [(Str, Str)]) {
     input_permit: exec.any_input(),
   }
 
-  :started(child) = exec.start("{program} tree.json", options) else panic("it didn't start")
+  :started(child) = exec.start(command, options) else panic("it didn't start")
+  child
+}
+
+// Runs the program on tree.json. Each step is some keys, and what the screen then has to show.
+fn play(steps: [(Str, Str)]) {
+  child = start("{program()} tree.json")
   terminal = Exec.stream(child, :input) else panic("it has no terminal")
   var screen = tui.Pane.new(80, 24, 0)
   wait_for(terminal, edit screen, "Phone tree")
@@ -60,6 +68,23 @@ fn small_office() {
   check_cards(4)
 }
 
+// Only the built program is held to the limits in package.stet, so this tree is outside its working
+// folder. Each run is killed, by dropping it.
+fn spare_copies() {
+  io.make_folders("elsewhere")
+  for name in ["office.json.unsaved", "office.json.unsaved-2"] {
+    io.copy_file("tree.json", "office.json")
+    child = start("{program()} ../office.json", "elsewhere")
+    terminal = Exec.stream(child, :input) else panic("it has no terminal")
+    var screen = tui.Pane.new(80, 24, 0)
+    wait_for(terminal, edit screen, "Phone tree")
+    io.save("office.json", "someone else's work")
+    terminal.add("r".bytes)
+    wait_for(terminal, edit screen, "A spare copy is in ../{name}.")
+    if not io.read_text("./{name}").contains("Maria") { panic("{name} isn't the tree") }
+  }
+}
+
 const large_size = 5000
 
 // Everyone calls the next `width` people who haven't a caller yet.
@@ -85,6 +110,7 @@ fn large_office(width: Int, minutes: Int) {
 
 fn main() {
   small_office()
+  spare_copies()
   large_office(1, 3 * (large_size - 1))
   large_office(large_size, 3 * (large_size - 1))
 }
