@@ -1,4 +1,5 @@
 // These tests run the real main on a fake terminal. Time is simulated, so waiting takes no time.
+import file_details
 import sockets { FakeSignals }
 import system { FakeDisk, FakeEnv, FakeLog, FakeStdin, FakeStdout }
 import tasks
@@ -118,6 +119,79 @@ test "the cards are written while the tree's file is missing, if they have a nam
   Env.arguments = ["no-folder/tree.json"]
   Stdin.after(1s, "aAnn\r\rArabic\rpq")
   expect main() == 1 and io.read_text("pocket-cards.txt").count("PHONE TREE") == 1
+}
+
+// Presses p in the example office.
+fn print_amman_cards() {
+  io.save("tree.json", amman_text())
+  Stdin.after(1s, "p")
+  Stdin.after(2s, "q")
+  expect main() == 0
+}
+
+test "the cards don't replace another office's tree" {
+  run_as_written()
+  irbid = saved.encode(plan_of("Zed"))
+  io.save("irbid.json", irbid)
+  Env.arguments = ["tree.json", "--cards", "irbid.json"]
+  print_amman_cards()
+  expect io.read_text("irbid.json") == irbid
+  expect last_screen().contains("irbid.json wasn't replaced")
+}
+
+test "nor a pocket-cards.txt that holds something else" {
+  run_as_written()
+  io.save("pocket-cards.txt", "shopping list")
+  print_amman_cards()
+  expect io.read_text("pocket-cards.txt") == "shopping list"
+  expect last_screen().contains("pocket-cards.txt wasn't replaced")
+}
+
+// As the program has always written it.
+const zeds_sheet = """
+  - - - - - - - - - - - - - - - - - - - - - -
+  PHONE TREE
+  Zed, tel 555 100
+
+  You have the news first.
+
+  You have nobody to call.
+  - - - - - - - - - - - - - - - - - - - - - -
+
+  """
+
+test "nor a file that can't be read, nor a folder" {
+  run_as_written()
+  is_folder = each(false, true)
+  if is_folder {
+    io.make_folders("pocket-cards.txt")
+  } else {
+    io.save("pocket-cards.txt", zeds_sheet)
+    file_details.chmod("pocket-cards.txt", 0o200)
+  }
+
+  print_amman_cards()
+  expect last_screen().contains("pocket-cards.txt wasn't replaced")
+  expect is_folder or Fs.files["pocket-cards.txt"] == zeds_sheet
+}
+
+test "they do replace an empty file, or any office's cards" {
+  run_as_written()
+  io.save("pocket-cards.txt", each("", zeds_sheet))
+  print_amman_cards()
+  expect io.read_text("pocket-cards.txt").count("PHONE TREE") == 15
+}
+
+test "a refusal is shown whole, however long the file's name is" {
+  run_as_written()
+  io.make_folders("documents/field-offices/north/winter-storm-plans")
+  io.save("documents/field-offices/north/winter-storm-plans/irbid-and-ramtha.json", "theirs")
+  Env.arguments = [
+    "tree.json", "--cards",
+    "documents/field-offices/north/winter-storm-plans/irbid-and-ramtha.json",
+  ]
+  print_amman_cards()
+  expect last_screen().words().list().join(" ").contains("irbid-and-ramtha.json wasn't replaced")
 }
 
 test "it says so if the cards can't be written" {
