@@ -81,6 +81,7 @@ fn spare_copies() {
     io.save("office.json", "someone else's work")
     terminal.add("r".bytes)
     wait_for(terminal, edit screen, "A spare copy is in ../{name}.")
+    _ = take child
     if not io.read_text("./{name}").contains("Maria") { panic("{name} isn't the tree") }
   }
 }
