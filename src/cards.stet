@@ -12,6 +12,12 @@ const card_columns = 44
 // This many lines fit on A4 and on Letter paper.
 const page_lines = 60
 
+const heading = "PHONE TREE"
+const cut = "- ".repeat(card_columns / 2).trim_end() + "\n"
+
+// Sheets that were written earlier are recognized by this, so it mustn't change.
+pub const sheet_start = "{cut}{heading}\n"
+
 // `row` is where the holder stands when everyone answers.
 pub data Card { row: Row, caller: Person?, steps: List<Step> }
 
@@ -119,7 +125,7 @@ fn shared_language(holder: Person, called: Person) -> Text? {
 }
 
 pub fn Card.lines(self) -> List<Text> {
-  var lines: List<Text> = ["PHONE TREE"]
+  var lines: List<Text> = [heading]
   add_wrapped(edit lines, "", contact(@row.person))
   lines.push("")
   add_wrapped(edit lines, "", @incoming_call())
@@ -198,7 +204,6 @@ fn add_wrapped(edit lines: List<Text>, label: Str, pieces: [Text]) {
 // All the cards, between lines to cut along. A form feed keeps a card from being split over two
 // pages.
 pub fn sheet(cards: [Card]) -> Text {
-  cut = "- ".repeat(card_columns / 2).trim_end() + "\n"
   var text = cut, lines_used = 1
   for card in cards {
     lines = card.lines()

@@ -141,7 +141,7 @@ data Printed { holder: Text, incoming: Text, instructions: Map<Text, Text> }
 fn joined(lines: Str) -> Text { lines.lines().map(line => line.trim()).join(" ") }
 
 fn read_card(text: Str) -> Printed {
-  [heading, incoming, calls] = text.trim().split_text("\n\n").list() else panic("can't read {text}")
+  [top, incoming, calls] = text.trim().split_text("\n\n").list() else panic("can't read {text}")
   var instructions = Map<Text, Text>(), label = ""
   for line in calls.lines()[1..] {
     (first, rest) = line.trim().cut(' ')
@@ -156,7 +156,7 @@ fn read_card(text: Str) -> Printed {
 
   expect calls.starts_with("You have nobody to call.") == instructions.is_empty()
   Printed {
-    holder: joined(heading).trim_prefix("PHONE TREE "),
+    holder: joined(top).trim_prefix("PHONE TREE "),
     incoming: joined(incoming),
     instructions,
   }

@@ -2,6 +2,7 @@
 //
 // Shows the calling tree that's in FILE, and saves each change to it.
 import cli
+import file_changes
 import io
 import screen_io { ScreenIo }
 import system
@@ -70,9 +71,14 @@ fn State.save_spare(edit self) -> Text {
 
 // Returns what to tell the user.
 fn State.print_cards(self) -> Text {
+  // The cards replace nothing but an empty file or other cards, and never take the tree's name.
   claim never uses files except [files.read, io.save]
   claim before io.save(out, _) { last io.is_same_file(out, @file.path) returned false }
   claim before io.save(out, _) { last io.is_within(out, @file.path) returned false }
+  claim before io.save(out, _) {
+    last file_changes.snapshot(out, _) returned seen
+      and if seen.bytes is some(held) { held.is_empty() or held.starts_with(cards.sheet_start) }
+  }
 
   all_cards = cards.make(@app.plan.value)
   {

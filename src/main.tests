@@ -182,6 +182,25 @@ test "they do replace an empty file, or any office's cards" {
   expect io.read_text("pocket-cards.txt").count("PHONE TREE") == 15
 }
 
+test "a file is replaced exactly if it's empty or begins as a sheet does" (
+  kept: u8,
+  rest: List<u8>,
+) {
+  run_as_written()
+
+  // A sheet begins with a line to cut along and a heading, which take 55 bytes.
+  held = concat([zeds_sheet.first_bytes(kept % 64), rest])
+  Fs.files["pocket-cards.txt"] = held
+  Stdin.after(1s, "p")
+  Stdin.after(2s, "q")
+  expect main() == 0
+  if held.is_empty() or held.starts_with(zeds_sheet.first_bytes(55)) {
+    expect io.read_text("pocket-cards.txt").count("PHONE TREE") == 4
+  } else {
+    expect Fs.files["pocket-cards.txt"] == held and last_screen().contains("wasn't replaced")
+  }
+}
+
 test "a refusal is shown whole, however long the file's name is" {
   run_as_written()
   io.make_folders("documents/field-offices/north/winter-storm-plans")
