@@ -18,8 +18,6 @@
    all missed ones. The coordinator sets both.
 5. **What if the person at the top is unreachable?** They have no caller to inherit their calls, so
    nobody hears and everyone is named.
-8. **Should `--cards OUT` refuse to replace another office's tree?** Here it replaces any file but
-   the tree that's open, without asking.
 9. **Should the cards and the phone list dialog tell apart two people with the same name?** Here that
    dialog has only names, and so does a card's line for someone who shares no language.
 10. **Should a file be refused if a language has a comma in its name?** Here it's opened. Adding
@@ -38,7 +36,8 @@
    program couldn't read or that someone else has changed.
 8. Each change is on disk at once, in the tree's file or a spare copy, or the screen says that it's
    in neither.
-9. A spare copy never replaces a file that holds other work, and the program never deletes one.
+9. Neither the cards nor a spare copy ever replaces a file that holds other work. The program never
+   deletes a spare copy.
 
 ## Other rules
 - A person hears at the end of their call. The finish is when the last person hears, even if a
@@ -64,6 +63,8 @@
   first. If someone else is put at the top, the old head becomes their first call.
 - The cards ignore the marks. A card has the numbers for inherited calls only if its holder has
   that phone list.
+- A file counts as a sheet of cards if it begins with the line to cut along and then "PHONE TREE".
+  The cards aren't written to a folder, a pipe or a device, nor ever under the open tree's name.
 - Marks are saved with the tree. Undo goes back as far as the start of the run.
 - If a save fails, or something else has changed the file, the screen says so and the work goes on.
   The file is tried again at each change. If it still can't be saved at the end, the tree is printed

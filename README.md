@@ -38,7 +38,8 @@ Open it like any other tree, and delete it when you no longer need it.
 
 In the timeline, `■` is the call that a person gets (yellow if it was inherited), `×` is a missed
 one, and `─` is the time they spend calling others. The cards are plain text with lines to cut
-along, so print them in a fixed-width font.
+along, so print them in a fixed-width font. They're written only if their file is missing, is empty
+or holds earlier cards. Any other file is left alone, and the screen says so.
 
 ## What's proved
 The proofs are about work that finishes. They don't show that the program never crashes.
@@ -78,7 +79,8 @@ changes only the marks. The other proofs of edits say nothing about who has a ph
   what this run read or tried to write. Stet's library then checks that it's still unchanged.
 - A spare copy is saved in the same way, over this run's own copy or to a name that's missing.
 - Nothing is written but the tree, its spare copy and the cards, and the cards only after a check
-  that their file isn't the tree's.
+  that their file isn't the tree's. They ask to replace only a file that's missing, is empty or
+  begins as a sheet does. That real sheets begin that way is only tested.
 
 ## What's checked as it runs
 A file or a form is refused if someone has no name or no language, or a time isn't from 1 to 999.

@@ -218,3 +218,8 @@ pub fn sheet(cards: [Card]) -> Text {
 
   text
 }
+
+// Whether a new sheet may take the place of a file that holds this.
+pub fn can_replace(contents: [u8]) -> Bool {
+  contents.is_empty() or contents.starts_with(sheet_start)
+}

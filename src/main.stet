@@ -2,7 +2,7 @@
 //
 // Shows the calling tree that's in FILE, and saves each change to it.
 import cli
-import file_changes
+import file_changes { Snapshot }
 import io
 import screen_io { ScreenIo }
 import system
@@ -72,27 +72,44 @@ fn State.save_spare(edit self) -> Text {
 // Returns what to tell the user.
 fn State.print_cards(self) -> Text {
   // The cards replace nothing but an empty file or other cards, and never take the tree's name.
-  claim never uses files except [files.read, io.save]
-  claim before io.save(out, _) { last io.is_same_file(out, @file.path) returned false }
-  claim before io.save(out, _) { last io.is_within(out, @file.path) returned false }
-  claim before io.save(out, _) {
-    last file_changes.snapshot(out, _) returned seen
+  claim never uses files except [files.read, Snapshot.replace_if_unchanged]
+  claim before Snapshot.replace_if_unchanged(seen, out, _) {
+    (last io.is_same_file(out, @file.path) returned false)
+      and (last io.is_within(out, @file.path) returned false)
       and if seen.bytes is some(held) { held.is_empty() or held.starts_with(cards.sheet_start) }
   }
 
-  all_cards = cards.make(@app.plan.value)
-  {
+  name = @cards_path.display()
+  earlier = {
     // The first sees one file under two names, and the second works while the file is missing.
     if io.is_same_file(@cards_path, @file.path) or io.is_within(@cards_path, @file.path) {
       return "The cards would overwrite the tree."
     }
 
-    io.save(@cards_path, cards.sheet(all_cards))
+    earlier_cards(@cards_path) else return "{name} wasn't replaced: it isn't a sheet of cards."
   } catch e {
+    return "{name} wasn't replaced: can't read {e.unquoted()}"
+  }
+
+  all_cards = cards.make(@app.plan.value)
+  earlier.replace_if_unchanged(@cards_path, cards.sheet(all_cards)) catch e {
     return "Can't write the cards: {e.unquoted()}"
   }
 
-  "Wrote {all_cards.size.with_noun("card", "cards")} to {@cards_path.display()}, ready to print."
+  "Wrote {all_cards.size.with_noun("card", "cards")} to {name}, ready to print."
+}
+
+// What the cards' file holds, or none if that's something that they mustn't replace.
+fn earlier_cards(path: Path) -> Snapshot? {
+  // A first look keeps it from waiting on a pipe, or reading all of a huge file.
+  if io.stat(path) is some(stat) {
+    if stat.kind is not :file { return none }
+    start = io.open(path).read_exact(0, min(stat.size, cards.sheet_start.size))
+    if not cards.can_replace(try start) { return none }
+  }
+
+  seen = file_changes.snapshot(path)
+  if seen.bytes is some(held) and not cards.can_replace(held) { none } else { seen }
 }
 
 // The storm won't wait for a full disk, so the work goes on after a failed save. It's tried again

@@ -201,6 +201,18 @@ test "a file is replaced exactly if it's empty or begins as a sheet does" (
   }
 }
 
+test "the cards and a spare copy that want one name don't replace each other" {
+  run_as_written()
+  Env.arguments = ["tree.json", "--cards", "tree.json.unsaved"]
+  cards_first = each(false, true)
+  Stdin.after(2s, if cards_first { "po" } else { "op" })
+  Stdin.after(3s, "q")
+  expect main_while(() => io.save("tree.json", "theirs")) == 1
+  expect io.read_text("tree.json.unsaved").contains("PHONE TREE") == cards_first
+  name = if cards_first { "tree.json.unsaved-2" } else { "tree.json.unsaved" }
+  expect shape(saved.decode(Fs.files[name])) == "Ann(Cy(Di) Bo)"
+}
+
 test "a refusal is shown whole, however long the file's name is" {
   run_as_written()
   io.make_folders("documents/field-offices/north/winter-storm-plans")

@@ -57,9 +57,9 @@ pub fn show(edit app: App) {
 
   if app.mode is :moving(person) { return choose_caller(edit app, person) }
 
-  // A dialog shows its own notice.
+  // A dialog shows its own notice. This one wraps, since it may name a file.
   notice = if app.mode is :browsing { app.notice } else { "" }
-  ui.label(notice, style: prominent)
+  ui.text(notice, style: prominent)
   if app.cascade.rows.is_empty() { key_hints(empty_keys) } else { key_hints(tree_keys) }
   handle_keys(edit app)
   dialogs.show(edit app)
