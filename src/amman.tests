@@ -81,3 +81,18 @@ test "no number gives way to no shared language, and comes before no phone list"
   expect hears(App(marked(amman([("06 555 0113", "")]), [12])), "Dilan") == "no shared language"
   expect hears(App(marked(amman([("06 555 0105", "")]), [3, 4])), "Idriss") == "no number"
 }
+
+test "namesakes are told apart by their numbers in the phone list dialog" {
+  plan = amman([("Layla Mansour", "Mohammad Ali"), ("Yousef Darwish", "Mohammad Ali")])
+  screen = after_typing(plan, [down.repeat(13), "l"]).1
+  choices = screen.lines().filter(line => line.contains("[x] ") or line.contains("│ [ ] "))
+  expect choices[0].contains("[x] Mohammad Ali, tel 06 555 0112 ")
+  expect choices[1].contains("[ ] Mohammad Ali, tel 06 555 0110 ")
+}
+
+test "and on a card's line for someone who shares no language" {
+  expect card_texts(amman())[0]
+    .contains("4.2.1. Dilan Hasan, tel 06 555 0113: no shared language. Tell the coordinator.")
+  expect card_texts(amman([("06 555 0113", each("", "\u{200b}"))]))[0]
+    .contains("4.2.1. Dilan Hasan: no shared language. Tell the coordinator.")
+}
