@@ -1,5 +1,5 @@
 import ./people { Id, Language }
-import ./samples { Draw, drawn_plan, has_digits, plan_of }
+import ./samples { Draw, drawn_plan, has_digits, make_namesakes, plan_of }
 import ./tree { Branch, Timing }
 
 const office = """
@@ -171,6 +171,11 @@ fn name_and_number(person: Person) -> Text {
   "{person.name}, tel {if has_digits(person) { person.phone } else { "___________" }}"
 }
 
+// Where there's no call to make, a blank number leaves no gap.
+fn told_apart(person: Person) -> Text {
+  if has_digits(person) { name_and_number(person) } else { person.name }
+}
+
 data Dialed { start: Int, end: Int, caller: Person, called: Person }
 
 // The staff act out their cards. `reported` has those that the coordinator is told about.
@@ -199,8 +204,8 @@ fn Drill.go_down(
   for place in 1..=instructions.size {
     label = "{missed}{place}."
     instruction = instructions.get(label) else break
-    if instruction.strip_suffix(": no shared language. Tell the coordinator.") is some(name) {
-      @reported.push(@staff.first_where(person => person.name == name) else panic("no {name}"))
+    if instruction.strip_suffix(": no shared language. Tell the coordinator.") is some(who) {
+      @reported.push(@staff.first_where(person => told_apart(person) == who) else panic("no {who}"))
       continue
     }
 
@@ -291,6 +296,13 @@ test "following the printed cards gives the calls that the screen shows" (
   set_time_limit(120s)
   var plan = drawn_plan(draws, timing)
   if edit plan.head is some(head) { lengthen_names(edit head) }
+  check_printed(plan)
+}
+
+test "they do so when everyone with a number has the same name" (draws: List<Draw>) {
+  set_time_limit(120s)
+  var plan = drawn_plan(draws)
+  if edit plan.head is some(head) { make_namesakes(edit head, "Mohammad Ali") }
   check_printed(plan)
 }
 

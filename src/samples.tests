@@ -118,3 +118,9 @@ fn drawn_branch(draws: [Draw], at: Size) -> Branch {
 
   Branch { person, calls }
 }
+
+// Gives one name to everyone who has a number to be told apart by.
+pub fn make_namesakes(edit branch: Branch, name: Name) {
+  if has_digits(branch.person) { branch.person.name = name }
+  for edit below in branch.calls { make_namesakes(edit below, name) }
+}

@@ -1,4 +1,4 @@
-import ./samples { Draw, drawn_plan, has_digits, plan_of, shape }
+import ./samples { Draw, drawn_plan, has_digits, make_namesakes, plan_of, shape }
 import ./tree { Plan, Timing }
 import ./typing { Action, after_typing, down, escape, left, render, right, up }
 
@@ -270,4 +270,41 @@ test "the screen shows each person's place and time, and names just those who do
     number = if has_digits(row.person) { ", tel {row.person.phone}" } else { "  " }
     expect listed.contains("│ {row.person.name}{number}") == (row.heard_at() is none)
   }
+}
+
+test "the phone list dialog shows each person's whole name and number, in the order offered" (
+  draws: Screenful,
+  length: u8,
+  selected: u8,
+) {
+  var plan = drawn_plan(draws)
+  if edit plan.head is some(head) {
+    make_namesakes(edit head, "Mohammad" + " Ali".repeat(length % 20))
+  }
+
+  var app = App(plan), session = ui.Session.new((80, 60))
+  _ = render(edit session, edit app)
+  session.send_keys(down.repeat(selected % draws.size) + "l", uses_alt: false)
+
+  // The lines inside the dialog's frame, joined up again.
+  lines = render(edit session, edit app).lines().map(line => line.char_list())
+  top = lines.find_where(line => line.has('╭')) else panic("there's no dialog")
+  bottom = lines.find_where(line => line.has('╰')) else panic("it has no end")
+  var inside = ""
+  for line in lines[top + 1..bottom] {
+    for char in line[9..71] { inside.push_char(char) }
+  }
+
+  owner = app.cascade.rows[app.selected].person
+  choices = app.possible_holders().map(at => {
+    person = app.cascade.rows[at].person
+    box = if owner.list_holders.has(person.id) { "[x]" } else { "[ ]" }
+    if has_digits(person) {
+      "{box} {person.name}, tel {person.phone} "
+    } else {
+      "{box} {person.name} "
+    }
+  })
+
+  expect inside.words().list().join(" ").contains("needs it. {choices.join("")}↑↓ choose")
 }
