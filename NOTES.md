@@ -18,8 +18,6 @@
    all missed ones. The coordinator sets both.
 5. **What if the person at the top is unreachable?** They have no caller to inherit their calls, so
    nobody hears and everyone is named.
-9. **Should the cards and the phone list dialog tell apart two people with the same name?** Here that
-   dialog has only names, and so does a card's line for someone who shares no language.
 10. **Should a file be refused if a language has a comma in its name?** Here it's opened. Adding
     another language for that person then splits it in two, and the screen shows any call that's lost.
 
@@ -46,7 +44,9 @@
 - A call that can't be made, for want of a language, a number or a phone list, takes no time. If
   several are wanting, the first of those is given as the reason.
 - Everyone needs a name and at least one language, and a file in which someone lacks either isn't
-  opened. Two people may have the same name.
+  opened.
+- Two people may have the same name. So the phone list dialog, and a card's "no shared language"
+  line, give each person's number after their name, if they have one.
 - A number may be blank, but then that person isn't called, and their caller's card says to tell the
   coordinator. The person at the top needs no number. Their own card, and those of the people on
   their list, leave a gap for it.

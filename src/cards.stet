@@ -152,16 +152,12 @@ fn add_steps(edit lines: List<Text>, steps: [Step], missed: Str = "", indent: Si
     label = "{" ".repeat(indent)}{number} "
     under = " ".repeat(label.size)
     language = step.language else {
-      add_wrapped(
-        edit lines,
-        label,
-        words("{step.person.name}: no shared language. Tell the coordinator."),
-      )
+      add_wrapped(edit lines, label, skipped_call(step.person, "no shared language"))
       continue
     }
 
     if not step.person.has_number() {
-      add_wrapped(edit lines, label, words("{step.person.name}: no number. Tell the coordinator."))
+      add_wrapped(edit lines, label, skipped_call(step.person, "no number"))
       continue
     }
 
@@ -175,6 +171,13 @@ fn add_steps(edit lines: List<Text>, steps: [Step], missed: Str = "", indent: Si
       :no_phone_list => add_wrapped(edit lines, under, words("If no answer, tell the coordinator."))
     }
   }
+}
+
+// The number tells the coordinator which of two namesakes is meant.
+fn skipped_call(person: Person, why: Str) -> List<Text> {
+  var who = if person.has_number() { contact(person) } else { words(person.name) }
+  who[who.size - 1].add(":")
+  who + words("{why}. Tell the coordinator.")
 }
 
 fn words(text: Str) -> List<Text> { text.words().map(word => "{word}") }

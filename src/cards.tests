@@ -27,8 +27,8 @@ test "a card has each call, and what to do if it's missed" {
        1.1. Cy, tel 555 102 (English)
             Only if no answer, call:
           1.1.1. Di, tel 555 103 (Arabic)
-       1.2. Ed: no shared language. Tell the
-            coordinator.
+       1.2. Ed, tel 555 104: no shared language.
+            Tell the coordinator.
     2. Flo, tel 555 105 (Arabic)
        If no answer, tell the coordinator.
     """

@@ -78,7 +78,8 @@ fn phone_list(edit app: App) {
     )
     app.selected_holder = ui.list("holders", holders.size, app.selected_holder, at => {
       holder = app.cascade.rows[holders[at]].person
-      ui.label("[{if owner.list_holders.has(holder.id) { "x" } else { " " }}] {holder.name}")
+      tick = if owner.list_holders.has(holder.id) { "x" } else { " " }
+      ui.text("[{tick}] {wording.name_and_phone(holder)}")
     })
 
     if holders.get(app.selected_holder) is some(row) and ui.is_pressed(:char(' ')) {
