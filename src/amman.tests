@@ -96,3 +96,9 @@ test "and on a card's line for someone who shares no language" {
   expect card_texts(amman([("06 555 0113", each("", "\u{200b}"))]))[0]
     .contains("4.2.1. Dilan Hasan: no shared language. Tell the coordinator.")
 }
+
+test "a comma that's typed in the form still separates two languages" {
+  (app, _) = after_typing(amman(), [down, "e\r\r\x15Arabic{each(",", "،")} English\r"])
+  expect row_of(app, "Huda").person.languages.map(language => language.name)
+    == ["Arabic", "English"]
+}

@@ -72,6 +72,18 @@ test "a file that isn't a tree is left alone" {
   expect Log.lines.any(line => line.contains("isn't a phone tree"))
 }
 
+test "so is one in which a language has a comma" {
+  run_as_written()
+  language = each("Arabic, English", "Arabic، English")
+  before_languages = `"06 555 0103", "languages": `
+  file =
+    amman_text([(before_languages + `["Arabic", "English"]`, "{before_languages}[\"{language}\"]")])
+  io.save("tree.json", file)
+  Stdin.after(1s, "oq")
+  expect main() == 1 and Fs.files["tree.json"] == file
+  expect Log.lines.any(line => line.contains("Omar Khalil") and line.contains(language))
+}
+
 test "a tree that can't be saved is printed at the end" {
   run_as_written()
   Fs.free_bytes = 0
