@@ -20,10 +20,13 @@ fn as_seen(text: Str) -> Text {
   unicode.words(visible).join(" ")
 }
 
-// `key` is the same for names that read the same, however they're capitalized.
-pub type Language { pub readonly name: Name, pub readonly key: Text }
+// The screen and the form put commas between languages. An Arabic keyboard has a comma of its own.
+pub type LanguageName = Name where not it.contains(",") and not it.contains("،")
 
-pub fn Language.new(take name: Name) -> Language {
+// `key` is the same for names that read the same, however they're capitalized.
+pub type Language { pub readonly name: LanguageName, pub readonly key: Text }
+
+pub fn Language.new(take name: LanguageName) -> Language {
   Language { key: unicode.name_key(as_seen(name)), name }
 }
 

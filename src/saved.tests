@@ -1,3 +1,4 @@
+import ./forms { PersonForm }
 import ./samples { Draw, drawn_plan, shape }
 
 test "a plan reads back as it was written" (draws: List<Draw>, timing: Timing) {
@@ -72,4 +73,27 @@ test "a name or a language with nothing to see in it counts as missing" {
 test "a language in a file matches however its words are spaced" {
   file = file_of([ann]).replace("Arabic", each("Sign\u{a0}Language", "Sign  Language"))
   expect decode(file).head is some(head) and head.person.speaks(Language("Sign Language"))
+}
+
+table Piece    | text: Str {
+  latin        | "a"
+  arabic       | "ع"
+  space        | " "
+  semicolon    | ";"
+  comma        | ","
+  arabic_comma | "،"
+}
+
+test "a file opens exactly if its language, typed as it's shown, is that same language" (
+  pieces: List<Piece>,
+) {
+  language = "a{pieces.map(piece => piece.text).join("")}a"
+  file = file_of([ann, `"id":2,"name":"Bo","caller":1`])
+    .replace(`Arabic"]}]`, "Urdu\",\"{language}\"]}]")
+  typed = PersonForm { name: "Bo", languages: "Urdu, {language}" }.details().languages
+  if typed.map(spoken => spoken.key) == ["urdu", language.words().list().join(" ")] {
+    expect decode(file).head is some(head) and head.calls[0].person.speaks(typed[1])
+  } else {
+    expect complaint(file).contains("Bo") and complaint(file).contains(language)
+  }
 }
