@@ -18,8 +18,6 @@
    all missed ones. The coordinator sets both.
 5. **What if the person at the top is unreachable?** They have no caller to inherit their calls, so
    nobody hears and everyone is named.
-10. **Should a file be refused if a language has a comma in its name?** Here it's opened. Adding
-    another language for that person then splits it in two, and the screen shows any call that's lost.
 
 ## Rules that must always hold
 1. Nobody makes two calls at once, or calls anyone before they've heard the news themselves.
@@ -53,8 +51,6 @@
 - Spaces and invisible characters alone don't make a name, a number or a language.
 - Languages match by their names, ignoring case, invisible characters and how widely the words are
   spaced. "Arabic" and "العربية" are different languages.
-- A language in a hand-written file may have a comma in its name. It stays one language until that
-  person's languages are retyped.
 - Automatic ordering ignores the marks and leaves them in place. Where two branches take equally
   long, it keeps the coordinator's order.
 - Someone who's moved to a new caller leaves their phone list with the old one too. Picking the

@@ -41,6 +41,11 @@ one, and `─` is the time they spend calling others. The cards are plain text w
 along, so print them in a fixed-width font. They're written only if their file is missing, is empty
 or holds earlier cards. Any other file is left alone, and the screen says so.
 
+A language's name can't have a comma in it, Latin (`,`) or Arabic (`،`). In the form, a comma
+separates two languages. A file that has such a name isn't opened, even if an earlier version opened
+it, and the message names the person and the language. Write `["Arabic", "English"]` for two
+languages, or `["Kurdish (Sorani)"]` for one.
+
 ## What's proved
 The proofs are about work that finishes. They don't show that the program never crashes.
 
@@ -84,7 +89,8 @@ changes only the marks. The other proofs of edits say nothing about who has a ph
 
 ## What's checked as it runs
 A file or a form is refused if someone has no name or no language, or a time isn't from 1 to 999.
-A file is also refused if it isn't one tree, in which everyone has their own id.
+A file is also refused if it isn't one tree, in which everyone has their own id, or if a language
+has a comma.
 
 ## What's only tested
 - Which language names count as the same, and which names and numbers count as blank.

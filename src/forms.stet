@@ -33,7 +33,7 @@ pub fn PersonForm.details(self) -> Details {
 }
 
 fn PersonForm.spoken(self) -> Languages {
-  // A name that came from a file may have a comma in it, so an untouched field isn't read again.
+  // An untouched field isn't tidied, so languages from a file stay as they were written.
   if @original is some(person) and @languages == wording.languages(person) {
     return person.languages
   }

@@ -1,7 +1,7 @@
 // The plan as JSON. It's a flat list, so that a person can read it and no tree is too deep for it.
 import json { Json }
 import unicode
-import ./people { Id, Language, Languages, Line, Name, Person }
+import ./people { Id, Language, LanguageName, Languages, Line, Name, Person }
 import ./tree { Branch, Minutes, Plan, Timing }
 
 data SavedPlan { call_minutes: Minutes, no_answer_minutes: Minutes, people: List<SavedPerson> }
@@ -92,17 +92,29 @@ fn check_ids(staff: [SavedPerson]) {
 fn nest(entry: SavedPerson, edit lists: Map<Int, List<SavedPerson>>) -> Branch {
   name = Name.of(entry.name)
     else fail Damaged { why: "the person with the id {entry.id} needs a name" }
-  languages = Languages.of(entry.languages.filter_map(spoken => Language(try Name.of(spoken))))
-    else fail Damaged { why: "{name} (id {entry.id}) needs at least one language" }
   person = Person {
     id: Id(entry.id),
     name,
     phone: entry.phone,
-    languages,
+    languages: languages_of(entry),
     list_holders: Set.of(entry.list_holders).map(holder => Id(holder)),
     is_unreachable: entry.is_unreachable,
   }
 
   listed = lists.swap_remove(entry.id) else []
   Branch { person, calls: listed.map(below => nest(below, edit lists)) }
+}
+
+// One with nothing to see in it is dropped. One with a comma could be meant as two, or as one.
+fn languages_of(entry: SavedPerson) -> Languages {
+  who = "{entry.name} (id {entry.id})"
+  var languages = List<Language>()
+  for written in entry.languages {
+    visible = Name.of(written) else continue
+    name = LanguageName.of(visible)
+      else fail Damaged { why: "{who} has a language with a comma in it: \"{written}\"" }
+    languages.push(Language(name))
+  }
+
+  Languages.of(languages) else fail Damaged { why: "{who} needs at least one language" }
 }

@@ -32,7 +32,7 @@ test "a list holder who is named twice counts once, so taking the list back work
 test "any name, number and language read back as they were" (
   name: Name,
   phone: Line,
-  language: Name,
+  language: LanguageName,
 ) {
   person = Person { id: Id(1), name, phone, languages: [Language(language)] }
   plan = Plan { head: Branch { person } }

@@ -80,11 +80,11 @@ test "editing a person times the calls again" {
   expect screen.contains("Bob, tel 555 1019") and screen.contains("Shares no language with Ann.")
 }
 
-test "correcting a number leaves alone a language that only a file can name" {
-  // Typed into the form, this would be two languages.
-  plan = plan_of("Ann Arabic,Levantine\n  Bo Arabic,Levantine")
+test "correcting a number leaves languages from a file as they were written" {
+  // Typed into the form, this would be one language.
+  plan = plan_of("Ann\n  Bo Arabic ARABIC")
   screen = after_typing(plan, [down, "e\r9\r\r"]).1
-  expect screen.contains("Bo, tel 555 1019") and screen.contains("All 2 hear")
+  expect screen.contains("Bo, tel 555 1019  Arabic, ARABIC") and screen.contains("All 2 hear")
 }
 
 test "the arrows nest, the brackets reorder, and h puts someone at the top" {
