@@ -1,23 +1,7 @@
 # Notes
 
 ## Open questions
-1. **What does "has a phone list for" mean, and what if a caller hasn't?** Here, Omar's phone list
-   is the numbers of the people Omar calls. Someone who inherits Omar's calls can make them only if
-   they have that list. If not, those people are named as not reached. A caller is given a person's
-   list when that person is put under them, so one missed call is covered unless the coordinator
-   notes otherwise. Two missed calls in a row are covered only if she notes it.
-2. **What happens below a pair who share no language?** The tree may hold such a pair, so that it
-   can be built in any order. No call is made, so the caller never finds out whether that person
-   would answer, and inherits nothing. That person and everyone below them are named. This holds
-   even if they're marked unreachable and the caller could phone the people on their list, and also
-   where the call isn't made for want of a phone list. The spec could be read as having the caller
-   inherit those calls. The cards would then have to say to skip that person and take their list.
-3. **When does a caller make inherited calls?** Straight after the missed call, in the missing
-   person's order, and before the rest of their own list.
-4. **How long is a call?** The spec doesn't say. All answered calls take the same time, and so do
-   all missed ones. The coordinator sets both.
-5. **What if the person at the top is unreachable?** They have no caller to inherit their calls, so
-   nobody hears and everyone is named.
+None.
 
 ## Rules that must always hold
 1. Nobody makes two calls at once, or calls anyone before they've heard the news themselves.
@@ -36,18 +20,29 @@
    deletes a spare copy.
 
 ## Other rules
+- Omar's phone list is the numbers of the people Omar calls. Someone who inherits Omar's calls can
+  make them only if they have that list. If not, those people are named as not reached.
+- A caller is given a person's list when that person is put under them, so one missed call is covered
+  unless the coordinator notes otherwise. Two missed calls in a row are covered only if she notes it.
+- A caller makes inherited calls straight after the missed call, in the missing person's order, and
+  before the rest of their own list.
+- If the person at the top is unreachable, nobody hears and everyone is named.
 - A person hears at the end of their call. The finish is when the last person hears, even if a
   missed call comes later.
-- A call takes 3 minutes and a missed one 1, until the coordinator sets them, from 1 to 999 each.
+- All answered calls take the same time, and so do all missed ones. That's 3 minutes and 1, until the
+  coordinator sets them, from 1 to 999 each.
 - A call that can't be made, for want of a language, a number or a phone list, takes no time. If
-  several are wanting, the first of those is given as the reason.
+  several are wanting, the first of those is given as the reason. The tree may hold such a call, so
+  that it can be built in any order.
+- Nobody inherits the list of a person who can't be called, even if they're marked unreachable and
+  the caller could phone the people on it. That person and everyone below them are named.
 - Everyone needs a name and at least one language, and a file in which someone lacks either isn't
   opened.
 - Two people may have the same name. So the phone list dialog, and a card's "no shared language"
   line, give each person's number after their name, if they have one.
 - A number may be blank, but then that person isn't called, and their caller's card says to tell the
-  coordinator. The person at the top needs no number. Their own card, and those of the people on
-  their list, leave a gap for it.
+  coordinator. The person at the top needs no number. A card leaves a gap for its holder's blank
+  number, and for that of the person who'll call them.
 - Spaces and invisible characters alone don't make a name, a number or a language.
 - Languages match by their names, ignoring case, invisible characters and how widely the words are
   spaced. "Arabic" and "العربية" are different languages.
