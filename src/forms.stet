@@ -1,6 +1,6 @@
 // What the coordinator types, and how it's checked.
 import ./edits { Details }
-import ./people { Language, Languages, Line, Name, Person }
+import ./people { Language, LanguageName, Languages, Line, Name, Person }
 import ./tree { Minutes, Timing }
 import ./wording
 
@@ -42,7 +42,8 @@ fn PersonForm.spoken(self) -> Languages {
 
   // An Arabic keyboard has a comma of its own.
   for typed in @languages.replace("،", ",").split(',') {
-    language = Language(Name.of(tidy(typed)) else continue)
+    name = Name.of(tidy(typed)) else continue
+    language = Language(LanguageName.of(name) else panic("the text was split at its commas"))
     if not languages.any(known => known.key == language.key) { languages.push(language) }
   }
 
