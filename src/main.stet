@@ -74,7 +74,8 @@ fn State.print_cards(self) -> Text {
   // The cards replace nothing but an empty file or other cards, and never take the tree's name.
   claim never uses files except [files.read, Snapshot.replace_if_unchanged]
   claim before Snapshot.replace_if_unchanged(seen, out, _) {
-    (last io.is_same_file(out, @file.path) returned false)
+    out == @cards_path
+      and (last io.is_same_file(out, @file.path) returned false)
       and (last io.is_within(out, @file.path) returned false)
       and if seen.bytes is some(held) { held.is_empty() or held.starts_with(cards.sheet_start) }
   }
