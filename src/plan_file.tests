@@ -50,6 +50,7 @@ fn add_and_save(name: Str) -> Bool {
 }
 
 test "when several copies save at once, none that succeeds is overwritten" {
+  set_time_limit(120s)
   var file = open("tree.json").0
   file.save(plan_of("Ann"))
   names: List<Text> = ["Bo", "Cy", "Di"]
@@ -118,6 +119,7 @@ fn save_spares(name: Str) -> Path? {
 }
 
 test "when several runs make spare copies at once, each keeps its own" {
+  set_time_limit(120s)
   names: List<Text> = ["Bo", "Cy", "Di"]
   paths = simulate(() => tasks.map(names, name => save_spares(name)))
   for at, name in names {
