@@ -101,7 +101,7 @@ has a comma.
   checks that only a new caller gains a phone list, unless the coordinator notes it.
 - That undo goes back through each earlier plan.
 - That the file reads back as the plan on the screen, including with a failing disk and with several
-  copies at once. If the screen's code crashes just after a save, that key is undone on the screen
+  runs at once. If the screen's code crashes just after a save, that key is undone on the screen
   but not in the file.
 - Which name a spare copy takes, and that the screen and the closing message say where it is, or
   that it couldn't be written.
