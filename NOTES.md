@@ -6,8 +6,10 @@ None.
 ## Rules that must always hold
 1. Nobody makes two calls at once, or calls anyone before they've heard the news themselves.
 2. Nobody is counted on to call a person they share no language with, whose number is blank, or
-   whose number is on a phone list that they lack. That goes for the screen and for the cards.
-3. When someone doesn't answer, their caller takes over their calls.
+   whose number is on a phone list that they lack. That goes for the screen and for the cards. But
+   whoever may call a person also has their deputy's number.
+3. When someone doesn't answer, their caller takes over their calls, apart from those handed to
+   their deputy.
 4. Everyone either hears the news or is named as not reached.
 5. Automatic ordering never changes who calls whom, and when everyone answers, no other order of
    the lists finishes sooner.
@@ -18,15 +20,32 @@ None.
    in neither.
 9. Neither the cards nor a spare copy ever replaces a file that holds other work. The program never
    deletes a spare copy.
+10. Whoever is unreachable, everyone who would hear if there were no deputies still hears.
+11. Nobody is called twice.
+12. Deputies change no time when everyone answers. A list has at most one, and the head isn't one.
 
 ## Other rules
 - Omar's phone list is the numbers of the people Omar calls. Someone who inherits Omar's calls can
-  make them only if they have that list. If not, those people are named as not reached.
+  make them only if they have that list, apart from the call to Omar's deputy. If not, those people
+  are named as not reached.
 - A caller is given a person's list when that person is put under them, so one missed call is covered
   unless the coordinator notes otherwise. Two missed calls in a row are covered only if she notes it.
 - A caller makes inherited calls straight after the missed call, in the missing person's order, and
-  before the rest of their own list.
-- If the person at the top is unreachable, nobody hears and everyone is named.
+  before the rest of their own list. But the missing person's deputy is called first.
+- A deputy who answers is handed each call on that list that they can make, if they can also make
+  every call that the caller could inherit through it, at any depth, whoever is marked. Calls to
+  deputies further down count, and neither of them needs a phone list for those. Handing over takes
+  no extra time. The deputy makes those calls in order, before their own, and the caller keeps the
+  rest.
+- If the deputy doesn't answer, their own deputy and list come next. After that, or if the deputy
+  can't be called, the caller inherits the rest of the list.
+- If the person at the top is unreachable, their deputy has the news at minute 0, even if the two
+  share no language, and inherits their whole list. If there's no deputy, or the deputy is
+  unreachable or has no number, nobody hears and everyone is named.
+- Naming a deputy gives them their caller's phone list, which they keep until it's taken back.
+  Opening a file gives nobody a list.
+- A deputy who leaves their caller's list, or whose caller is removed, stops being one. Reordering
+  changes no deputy, and someone who moves keeps their own.
 - A person hears at the end of their call. The finish is when the last person hears, even if a
   missed call comes later.
 - All answered calls take the same time, and so do all missed ones. That's 3 minutes and 1, until the
@@ -35,11 +54,13 @@ None.
   several are wanting, the first of those is given as the reason. The tree may hold such a call, so
   that it can be built in any order.
 - Nobody inherits the list of a person who can't be called, even if they're marked unreachable and
-  the caller could phone the people on it. That person and everyone below them are named.
+  the caller could phone the people on it. Nor does their deputy stand in.
+  That person and everyone below them are named.
 - Everyone needs a name and at least one language, and a file in which someone lacks either isn't
   opened.
 - Two people may have the same name. So the phone list dialog, and a card's "no shared language"
-  line, give each person's number after their name, if they have one.
+  line, give each person's number after their name, if they have one. So does a card's list of
+  calls to hand over. But a card never gives a number that its holder lacks.
 - A number may be blank, but then that person isn't called, and their caller's card says to tell the
   coordinator. The person at the top needs no number. A card leaves a gap for its holder's blank
   number, and for that of the person who'll call them.
@@ -50,10 +71,13 @@ None.
   long, it keeps the coordinator's order.
 - Someone who's moved to a new caller leaves their phone list with the old one too. Picking the
   caller that they already have only puts them last on the list.
-- If the person at the top is removed, their first call takes over, and makes their other calls
-  first. If someone else is put at the top, the old head becomes their first call.
+- If the person at the top is removed, their deputy takes over, or else their first call, and makes
+  their other calls first. If someone else is put at the top, the old head becomes their first call.
 - The cards ignore the marks. A card has the numbers for inherited calls only if its holder has
-  that phone list.
+  that phone list, apart from a deputy's. If the holder lacks a list that has a deputy on it, the
+  card gives the others on it by name alone.
+- A deputy's card gives just the calls that some card says to hand them, numbered D1, D2 and so on.
+  The head's deputy's card gives the head's whole list.
 - A file counts as a sheet of cards if it begins with the line to cut along and then "PHONE TREE".
   The cards aren't written to a folder, a pipe or a device, nor ever under the open tree's name.
 - Marks are saved with the tree. Undo goes back as far as the start of the run.
