@@ -105,7 +105,7 @@ fn model_of(plan: Plan) -> Model {
   var staff = Map<Id, Entry>(), waiting = List<Branch>()
   if plan.head is some(head) { waiting.push(head) }
   while waiting.pop() is some(branch) {
-    Person { id, name, phone, languages, list_holders, is_unreachable } = branch.person
+    Person { id, name, phone, languages, list_holders, is_unreachable, .. } = branch.person
     expect not staff.has(id) and Set.of(list_holders).size == list_holders.size
     staff[id] = Entry {
       details: Details { name, phone, languages },

@@ -84,6 +84,20 @@ test "so is one in which a language has a comma" {
   expect Log.lines.any(line => line.contains("Omar Khalil") and line.contains(language))
 }
 
+test "and one in which the head is a deputy, or a list has two" {
+  run_as_written()
+  names = each("Nour Saleh,Yousef Darwish", "Rania Haddad").split(',').list()
+  var file = amman_text()
+  for name in names {
+    file = file.replace("{name}\",", "{name}\", \"is_deputy\": true,")
+  }
+
+  io.save("tree.json", file)
+  Stdin.after(1s, "oq")
+  expect main() == 1 and Fs.files["tree.json"] == file
+  expect Log.lines.any(line => names.all(name => line.contains(name)))
+}
+
 test "a tree that can't be saved is printed at the end" {
   run_as_written()
   Fs.free_bytes = 0

@@ -40,6 +40,8 @@ pub data Person {
   // Who has this person's phone list, which is the numbers of the people that this person calls.
   list_holders: List<Id> = [],
   is_unreachable: Bool = false,
+  // They stand in for the person whose list they're on. A list has at most one deputy.
+  is_deputy: Bool = false,
 }
 
 // A number is blank if there's nothing to see in it.

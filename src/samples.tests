@@ -20,7 +20,8 @@ pub fn amman(changes: [(Str, Str)] = []) -> Plan { saved.decode(amman_text(chang
 
 // Reads an outline that has a line for each person, indented by two spaces for each level. After
 // the name, `!` marks them unreachable, `+Ann` gives Ann their phone list, `-` takes it from their
-// own caller, and any other word is a language. They speak Arabic if none is given.
+// own caller, `*` makes them their caller's deputy, and any other word is a language. They speak
+// Arabic if none is given.
 pub fn plan_of(outline: Str) -> Plan {
   lines = outline.lines()
   Plan { head: branch_at(lines, 0, none) }
@@ -42,6 +43,8 @@ fn branch_at(lines: [Str], at: Size, caller: Id?) -> Branch {
   for word in words[1..] {
     if word == "!" {
       person.is_unreachable = true
+    } else if word == "*" {
+      person.is_deputy = true
     } else if word.strip_prefix("+") is some(holder) {
       row = lines.find_where(line => line.words().first() == holder) else panic("no {holder}")
       person.list_holders.push(Id(row + 1))
@@ -63,22 +66,31 @@ fn branch_at(lines: [Str], at: Size, caller: Id?) -> Branch {
   Branch { person, calls }
 }
 
-// The shape of a tree on one line, as in "Ann(Bo(Di) Cy)".
+// The shape of a tree on one line, as in "Ann(Bo(Di) Cy*)", where Cy is Ann's deputy.
 pub fn shape(plan: Plan) -> Text {
   if plan.head is some(head) { branch_shape(head) } else { "" }
 }
 
 fn branch_shape(branch: Branch) -> Text {
-  if branch.calls.is_empty() { return branch.person.name }
-  "{branch.person.name}({branch.calls.map(below => branch_shape(below)).join(" ")})"
+  name = "{branch.person.name}{if branch.person.is_deputy { "*" } else { "" }}"
+  if branch.calls.is_empty() { return name }
+  "{name}({branch.calls.map(below => branch_shape(below)).join(" ")})"
 }
 
 // Most generated pairs share a language, so that the news gets some way down the tree.
 pub type Speaks = arabic | english | both | all_three
 
 // A generated person. Their caller is one of the people before them, and each bit of `lacks_list`
-// takes their phone list from some of the others. One `number` in five is blank.
-pub data Draw { caller: u8, speaks: Speaks, is_unreachable: Bool, lacks_list: u8, number: u8 }
+// takes their phone list from some of the others. One `number` in five is blank. `deputy` picks
+// someone on their list, or nobody.
+pub data Draw {
+  caller: u8,
+  speaks: Speaks,
+  is_unreachable: Bool,
+  lacks_list: u8,
+  number: u8,
+  deputy: u8,
+}
 
 const blank_numbers: List<Text> = ["", " \u{a0}", "\u{200b}"]
 
@@ -117,6 +129,35 @@ fn drawn_branch(draws: [Draw], at: Size) -> Branch {
   }
 
   Branch { person, calls }
+}
+
+// The same tree, with a deputy on most lists. Anyone may have a phone list here, since a deputy
+// needs those of people who were drawn earlier. A head who has a deputy may be unreachable.
+pub fn drawn_with_deputies(draws: [Draw], timing: Timing = Timing {}) -> Plan {
+  var plan = drawn_plan(draws, timing)
+  if edit plan.head is some(head) {
+    draw_deputies(edit head, draws)
+    head.person.is_unreachable =
+      draws[0].is_unreachable and head.calls.any(below => below.person.is_deputy)
+  }
+
+  plan
+}
+
+fn draw_deputies(edit branch: Branch, draws: [Draw]) {
+  at = Int(branch.person.id) - 1
+  draw = draws[at]
+  for holder in at + 1..draws.size {
+    if ((draw.lacks_list >> (holder % 8)) & 1) == 0 {
+      branch.person.list_holders.push(Id(holder + 1))
+    }
+  }
+
+  picked = draw.deputy % (branch.calls.size + 1)
+  for place, edit below in branch.calls {
+    below.person.is_deputy = place == picked
+    draw_deputies(edit below, draws)
+  }
 }
 
 // Gives one name to everyone who has a number to be told apart by.

@@ -20,6 +20,8 @@ data SavedPerson {
   caller: Int? = none,
   list_holders: List<Int> = [],
   is_unreachable: Bool = false,
+  // Only written for a deputy, so that earlier versions can still open a tree that has none.
+  is_deputy: Bool? = none,
 }
 
 pub data Damaged { why: Text }
@@ -46,6 +48,7 @@ fn flatten(branch: Branch, caller: Int?, edit staff: List<SavedPerson>) {
     caller,
     list_holders: person.list_holders.map(holder => Int(holder)),
     is_unreachable: person.is_unreachable,
+    is_deputy: if person.is_deputy { true } else { none },
   })
 
   for below in branch.calls { flatten(below, Int(person.id), edit staff) }
@@ -59,6 +62,7 @@ pub fn decode(contents: [u8]) -> Plan {
   check_ids(file.people)
   [head] = file.people.filter(person => person.caller is none)
     else fail Damaged { why: "exactly one person has to have no caller" }
+  check_deputies(file.people)
 
   // Building the tree takes each list out, so any that's left can't be reached from the head.
   var lists = Map<Int, List<SavedPerson>>()
@@ -89,6 +93,24 @@ fn check_ids(staff: [SavedPerson]) {
   }
 }
 
+fn check_deputies(staff: [SavedPerson]) {
+  var deputies = Map<Int, List<Text>>()
+  for person in staff {
+    if person.is_deputy != true { continue }
+    caller = person.caller
+      else fail Damaged { why: "{person.name_and_id()} is at the top, so can't be a deputy" }
+    deputies.get_or_insert(caller, []).push(person.name_and_id())
+  }
+
+  for _, names in deputies {
+    if names.size > 1 {
+      fail Damaged { why: "one list has more than one deputy: {names.join(" and ")}" }
+    }
+  }
+}
+
+fn SavedPerson.name_and_id(self) -> Text { "{@name} (id {@id})" }
+
 fn nest(entry: SavedPerson, edit lists: Map<Int, List<SavedPerson>>) -> Branch {
   name = Name.of(entry.name)
     else fail Damaged { why: "the person with the id {entry.id} needs a name" }
@@ -99,6 +121,7 @@ fn nest(entry: SavedPerson, edit lists: Map<Int, List<SavedPerson>>) -> Branch {
     languages: languages_of(entry),
     list_holders: Set.of(entry.list_holders).map(holder => Id(holder)),
     is_unreachable: entry.is_unreachable,
+    is_deputy: entry.is_deputy == true,
   }
 
   listed = lists.swap_remove(entry.id) else []
@@ -107,7 +130,7 @@ fn nest(entry: SavedPerson, edit lists: Map<Int, List<SavedPerson>>) -> Branch {
 
 // One with nothing to see in it is dropped. One with a comma could be meant as two, or as one.
 fn languages_of(entry: SavedPerson) -> Languages {
-  who = "{entry.name} (id {entry.id})"
+  who = entry.name_and_id()
   var languages = List<Language>()
   for written in entry.languages {
     visible = Name.of(written) else continue

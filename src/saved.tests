@@ -1,9 +1,13 @@
 import ./forms { PersonForm }
-import ./samples { Draw, drawn_plan, shape }
+import ./samples { Draw, drawn_plan, drawn_with_deputies, shape }
 
 test "a plan reads back as it was written" (draws: List<Draw>, timing: Timing) {
-  plan = drawn_plan(draws, timing)
+  plan = drawn_with_deputies(draws, timing)
   expect decode(encode(plan)) == plan
+}
+
+test "the file of a tree with no deputies doesn't mention them" (draws: List<Draw>) {
+  expect not encode(drawn_plan(draws)).contains("is_deputy")
 }
 
 // Each entry is the fields of a person, apart from their languages.
@@ -49,6 +53,17 @@ test "a file that isn't one tree is refused" {
   expect complaint(file_of([`"id":1,"name":"Ann","list_holders":[9]`])) == "nobody has the id 9"
   expect complaint(file_of([ann, `"id":2,"name":"Bo","caller":3`, `"id":3,"name":"Cy","caller":2`]))
     == "some people call each other in a circle"
+}
+
+test "so is one in which the head is a deputy, or a list has two" {
+  bo = `"id":2,"name":"Bo","caller":1,"is_deputy":true`
+  cy = `"id":3,"name":"Cy","caller":1,"is_deputy":true`
+  expect complaint(file_of([ann + `,"is_deputy":true`]))
+    == "Ann (id 1) is at the top, so can't be a deputy"
+  expect complaint(file_of([bo, ann, cy]))
+    == "one list has more than one deputy: Bo (id 2) and Cy (id 3)"
+  expect shape(decode(file_of([ann, bo, cy.replace("true", "false")]))) == "Ann(Bo* Cy)"
+  expect shape(decode(file_of([ann, bo, cy.replace(":1", ":2")]))) == "Ann(Bo*(Cy*))"
 }
 
 test "so is one with a bad value, or a field that a save would erase" {
