@@ -15,9 +15,10 @@ pub table Refusal | message: Str {
 }
 
 // Whether two records are of the same person, with the same details and mark. Who has their phone
-// list is left out, since a move changes that.
+// list is left out, and so is whether they're a deputy, since a move changes those.
 pub spec fn is_same(a: Person, b: Person) -> Bool {
-  Person { ..a, list_holders: [] } == Person { ..b, list_holders: [] }
+  Person { ..a, list_holders: [], is_deputy: false }
+    == Person { ..b, list_holders: [], is_deputy: false }
 }
 
 // How many times a person is in the tree.
@@ -90,6 +91,16 @@ pub fn toggle_list(edit plan: Plan, owner: Id, holder: Id) {
   })
 }
 
+// Makes a person their caller's deputy, in place of any other, or ends that if they already are.
+pub fn toggle_deputy(edit plan: Plan, id: Id) {
+  Spot { caller, position } = spot_of(plan, id)
+  change_branch(edit plan, caller, branch => {
+    is_named = not branch.calls[position].person.is_deputy
+    for at, edit below in branch.calls { below.person.is_deputy = is_named and at == position }
+    if is_named { branch.person.list_holders.push_unique(id) }
+  })
+}
+
 // Puts a person, with everyone below them, at the end of a caller's list. If that's the caller
 // they had, only the order changes.
 pub fn move_under(edit plan: Plan, id: Id, caller: Id) {
@@ -144,13 +155,14 @@ pub fn call_later(edit plan: Plan, id: Id) {
 pub fn make_head(edit plan: Plan, id: Id) {
   claim same_staff(plan, old plan)
 
-  head = detach(edit plan, id)
+  var head = detach(edit plan, id)
+  head.person.is_deputy = false
   old_head = replace(edit plan.head, head) else panic("a tree with people in it has a head")
   adopt(edit plan, Spot { caller: id, position: 0 }, old_head)
 }
 
 // The person's calls take their place on their caller's list. If it's the head that goes, their
-// first call takes over, and makes the head's other calls before their own.
+// deputy takes over, or else their first call, and makes the head's other calls before their own.
 pub fn remove(edit plan: Plan, id: Id) {
   claim every who: Person {
     who.id == id or times_in(plan, who) == times_in(old plan, who)
@@ -158,9 +170,14 @@ pub fn remove(edit plan: Plan, id: Id) {
 
   if plan.head is some(head) and head.person.id == id {
     var calls = head.calls
-    plan.head = if calls.is_empty() { none } else { calls.remove(0) }
-    if plan.head?.person.id is some(heir) {
-      adopt_all(edit plan, Spot { caller: heir, position: 0 }, calls)
+    if calls.is_empty() {
+      plan.head = none
+    } else {
+      var heir = calls.remove(calls.find_where(below => below.person.is_deputy) else 0)
+      heir.person.is_deputy = false
+      spot = Spot { caller: heir.person.id, position: 0 }
+      plan.head = heir
+      adopt_all(edit plan, spot, calls)
     }
   } else {
     {
@@ -194,14 +211,18 @@ fn end_of_list(plan: Plan, caller: Id) -> Spot {
 
 fn adopt(edit plan: Plan, spot: Spot, take below: Branch) { adopt_all(edit plan, spot, [below]) }
 
-// A caller is given the phone list of anyone who's put under them.
+// A caller is given the phone list of anyone who's put under them. Nobody joins a list as a deputy.
 fn adopt_all(edit plan: Plan, spot: Spot, take calls: List<Branch>) {
   claim every who: Person {
     times_in(plan, who)
       == times_in(old plan, who) + (old calls).sum(below => times_in_branch(below, who))
   }
 
-  for edit below in calls { below.person.list_holders.push_unique(spot.caller) }
+  for edit below in calls {
+    below.person.list_holders.push_unique(spot.caller)
+    below.person.is_deputy = false
+  }
+
   attach(edit plan, spot, calls)
 }
 
@@ -297,13 +318,17 @@ fn collect_ids(branch: Branch, edit ids: Set<Id>) {
 
 // `apply` gets only the person, so it can't change who calls whom.
 fn change(edit plan: Plan, id: Id, apply: fn(edit Person)) {
+  change_branch(edit plan, id, branch => apply(edit branch.person))
+}
+
+fn change_branch(edit plan: Plan, id: Id, apply: fn(edit Branch)) {
   edit head = plan.head else panic("the tree is empty")
   if not change_within(edit head, id, apply) { panic("they aren't in the tree") }
 }
 
-fn change_within(edit branch: Branch, id: Id, apply: fn(edit Person)) -> Bool {
+fn change_within(edit branch: Branch, id: Id, apply: fn(edit Branch)) -> Bool {
   if branch.person.id == id {
-    apply(edit branch.person)
+    apply(edit branch)
     return true
   }
 

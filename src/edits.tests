@@ -1,5 +1,5 @@
 import ./people { Language }
-import ./samples { Draw, drawn_plan, plan_of, shape }
+import ./samples { Draw, drawn_with_deputies, plan_of, shape }
 import ./tree { Timing }
 
 const office = "Ann\n  Bo\n    Cy\n    Di\n  Ed\n    Flo"
@@ -90,6 +90,19 @@ test "a new head can take over the old head's calls" {
   expect branch_of(plan, ann).person.list_holders == [ed]
 }
 
+test "a deputy is named in place of any other, and keeps the phone list afterwards" {
+  var plan = plan_of(office)
+  toggle_deputy(edit plan, cy)
+  toggle_deputy(edit plan, bo)
+  expect shape(plan) == "Ann(Bo*(Cy* Di) Ed(Flo))"
+  toggle_deputy(edit plan, di)
+  expect shape(plan) == "Ann(Bo*(Cy Di*) Ed(Flo))"
+  toggle_deputy(edit plan, di)
+  expect shape(plan) == "Ann(Bo*(Cy Di) Ed(Flo))"
+  expect branch_of(plan, bo).person.list_holders == [ann, cy, di]
+  expect toggle_deputy(edit plan, ann) fails :is_head
+}
+
 // A model of the edits, written from README.md and NOTES.md. It's a flat table, with all that the
 // plan says about each person.
 data Entry {
@@ -97,6 +110,7 @@ data Entry {
   is_marked: Bool = false,
   holders: Set<Id> = Set(),
   calls: List<Id> = [],
+  deputy: Id? = none,
 }
 
 data Model { head: Id?, staff: Map<Id, Entry>, timing: Timing }
@@ -104,14 +118,17 @@ data Model { head: Id?, staff: Map<Id, Entry>, timing: Timing }
 fn model_of(plan: Plan) -> Model {
   var staff = Map<Id, Entry>(), waiting = List<Branch>()
   if plan.head is some(head) { waiting.push(head) }
+  expect plan.head?.person.is_deputy != true
   while waiting.pop() is some(branch) {
     Person { id, name, phone, languages, list_holders, is_unreachable, .. } = branch.person
     expect not staff.has(id) and Set.of(list_holders).size == list_holders.size
+    expect branch.calls.count(below => below.person.is_deputy) <= 1
     staff[id] = Entry {
       details: Details { name, phone, languages },
       is_marked: is_unreachable,
       holders: Set.of(list_holders),
       calls: branch.calls.map(below => below.person.id),
+      deputy: branch.calls.first_where(below => below.person.is_deputy)?.person.id,
     }
 
     waiting.extend(branch.calls)
@@ -152,9 +169,9 @@ fn Model.put_last(edit self, id: Id, caller: Id) {
 fn Model.remove(edit self, id: Id) {
   var orphans = copy @entry(id).calls
   if @head == id {
-    @head = orphans.first()
-    for at, orphan in orphans {
-      if at > 0 { @put(orphan, orphans[0], at - 1) }
+    @head = @entry(id).deputy else orphans.first()
+    if @head is some(heir) {
+      for at, orphan in orphans.filter(orphan => orphan != heir) { @put(orphan, heir, at) }
     }
   } else {
     (caller, place) = @place(id)
@@ -172,6 +189,7 @@ type Step =
   | marked
   | cleared
   | list_noted
+  | deputized
   | removed
   | under
   | inward
@@ -193,6 +211,11 @@ fn Model.take_step(edit self, step: Step, id: Id, other: Id, fresh: Id) {
     :cleared => for _, edit entry in @staff { entry.is_marked = false }
     :list_noted => if not @entry(id).holders.add(other) {
       _ = @entry(id).holders.swap_remove(other)
+    }
+    :deputized => {
+      edit above = @entry(@place(id).0)
+      above.deputy = if above.deputy == id { none } else { id }
+      if above.deputy == id { above.holders.add(id) }
     }
     :removed => @remove(id)
     :under => {
@@ -235,6 +258,10 @@ fn Model.take_step(edit self, step: Step, id: Id, other: Id, fresh: Id) {
       @head = id
     }
   }
+
+  for _, edit entry in @staff {
+    if entry.deputy is some(deputy) and not entry.calls.has(deputy) { entry.deputy = none }
+  }
 }
 
 fn refusal_of(attempt: fn() fails Refusal) -> Refusal? {
@@ -250,6 +277,7 @@ fn take_step(edit plan: Plan, step: Step, id: Id, other: Id) -> Id {
     :marked => toggle_unreachable(edit plan, id)
     :cleared => clear_marks(edit plan)
     :list_noted => toggle_list(edit plan, id, other)
+    :deputized => toggle_deputy(edit plan, id)
     :removed => remove(edit plan, id)
     :under => move_under(edit plan, id, other)
     :inward => move_in(edit plan, id)
@@ -275,7 +303,7 @@ test "no change loses or repeats anyone, or alters more than the model does" (
   timing: Timing,
   steps: List<(Step, u8, u8)>,
 ) {
-  var plan = drawn_plan(draws, timing)
+  var plan = drawn_with_deputies(draws, timing)
   var model = model_of(plan)
   for (step, first, second) in steps {
     ids = model.staff.keys()
@@ -285,15 +313,16 @@ test "no change loses or repeats anyone, or alters more than the model does" (
 }
 
 test "every change to every pair in one office agrees with the model" {
+  star = each("", "*")
   start = plan_of("""
     Ann ! +Flo
       Bo - English
-        Cy ! +Ann
-          Di +Bo +Ann
+        Cy ! +Ann {star}
+          Di +Bo +Ann {star}
         Ed - French Arabic
         Flo
-      Hal !
-        Ivy +Ed
+      Hal ! {star}
+        Ivy +Ed {star}
       Jo
     """)
   ids = model_of(start).staff.keys()
@@ -312,11 +341,11 @@ fn Model.caller(self, id: Id) -> Id? {
 }
 
 // This looks only at the plan before and after, so it can't share a mistake with the model's steps.
-test "only a new caller gains a phone list, unless the coordinator notes it" (
+test "only a new caller or a new deputy gains a phone list, unless the coordinator notes it" (
   draws: List<Draw>,
   steps: List<(Step, u8, u8)>,
 ) {
-  var plan = drawn_plan(draws)
+  var plan = drawn_with_deputies(draws)
   for (step, first, second) in steps {
     before = model_of(plan)
     ids = before.staff.keys()
@@ -329,7 +358,10 @@ test "only a new caller gains a phone list, unless the coordinator notes it" (
       had = before.staff.get(id) else continue
       for holder in entry.holders.difference(had.holders) {
         is_new_caller = after_step.caller(id) == holder and before.caller(id) != holder
-        expect is_new_caller or (step, chosen, other) == (Step.list_noted, id, holder)
+        is_new_deputy = entry.deputy == holder and had.deputy != holder
+        expect is_new_caller
+          or (is_new_deputy and step is :deputized)
+          or (step, chosen, other) == (Step.list_noted, id, holder)
       }
     }
   }
