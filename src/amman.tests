@@ -6,7 +6,7 @@ import ./edits
 import ./people { Id }
 import ./samples { amman, shape }
 import ./tree { Plan }
-import ./typing { after_typing, down }
+import ./typing { after_typing, down, left, right, up }
 import ./wording
 
 fn row_of(app: App, name: Str) -> Row {
@@ -101,4 +101,52 @@ test "a comma that's typed in the form still separates two languages" {
   (app, _) = after_typing(amman(), [down, "e\r\r\x15Arabic{each(",", "،")} English\r"])
   expect row_of(app, "Huda").person.languages.map(language => language.name)
     == ["Arabic", "English"]
+}
+
+// The keys that select a person, while the office is in the order of its file, and then `keys`.
+fn on(name: Str, keys: Str) -> Text {
+  at = App(amman()).cascade.rows.find_where(row => row.person.name.starts_with(name))
+    else panic("no {name}")
+  "\x1b[H{down.repeat(at)}{keys}"
+}
+
+// The first names of the deputies, from the top down.
+fn deputies(app: App) -> Text {
+  app.cascade.rows
+    .filter(row => row.person.is_deputy)
+    .map(row => row.person.name.cut(' ').0)
+    .join(" ")
+}
+
+// The state and the screen after these keys, with Layla and Yousef as deputies. One undo goes back.
+fn rearranged(keys: Str) -> (App, Text) {
+  start = after_typing(amman(), [on("Layla", "s"), on("Yousef", "s")]).0.plan.value
+  expect after_typing(start, [keys, "u"]).0.plan.value == start
+  after_typing(start, [keys])
+}
+
+test "reordering a list changes no deputy" {
+  (app, screen) = rearranged("o")
+  expect screen.contains("All 15 hear within 15 min") and deputies(app) == "Layla Yousef"
+  expect deputies(rearranged(on("Yousef", "[")).0) == "Layla Yousef"
+  expect deputies(rearranged(on("Yousef", "m{up}{up}\r")).0) == "Layla Yousef"
+}
+
+test "a deputy who leaves the list stops being one, and someone who moves keeps their own" {
+  expect deputies(rearranged(on("Yousef", each(left, right, "h"))).0) == "Layla"
+  expect deputies(rearranged(on("Layla", each(right, "h"))).0) == "Yousef"
+}
+
+test "a removed person's deputy stops being one, and takes over if it's the head that goes" {
+  expect deputies(rearranged(on("Layla", "d")).0) == ""
+
+  (app, _) = rearranged(on("Rania", "d"))
+  expect app.plan.head?.person.name == "Layla Mansour" and deputies(app) == "Yousef"
+  expect app.plan.head?.calls.map(below => below.person.name)
+    == ["Huda Nasser", "Omar Khalil", "Tom Okello", "Nour Saleh", "Yousef Darwish"]
+}
+
+test "the person at the top can't be a deputy" {
+  (app, screen) = rearranged(on("Rania", "s"))
+  expect app.revision == 0 and screen.contains("The person at the top isn't on anyone's list.")
 }

@@ -64,7 +64,11 @@ fn draw_name(edit frame: Frame, cascade: Cascade, last_calls: [Size?], at: Size)
   }
 
   person = cascade.rows[at].person
-  name = if person.is_unreachable { "✗ {person.name}" } else { "{person.name}" }
+
+  // The marks go first, since a long name is cut short.
+  marks =
+    (if person.is_unreachable { "✗ " } else { "" }) + (if person.is_deputy { "★ " } else { "" })
+  name = "{marks}{person.name}"
   indent = lines.char_count()
   style = if person.is_unreachable { bad } else { Style {} }
   frame.put(0, 0, lines, muted)

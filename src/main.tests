@@ -267,6 +267,12 @@ test "an undo is saved" {
   expect main() == 0 and saved_shape() == "Ann(Bo Cy(Di))"
 }
 
+test "deputies are still there when the tree is opened again" {
+  run_as_written()
+  Stdin.after(1s, "{down}s{down}{down}sq")
+  expect main() == 0 and saved_shape() == "Ann(Bo* Cy(Di*))"
+}
+
 type Actions = List<Action> where it.size <= 12
 
 test "the file and the cards hold the plan that was on the screen" (actions: Actions) {

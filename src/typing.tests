@@ -24,6 +24,7 @@ pub table Action  | keys: Str {
   call_earlier    | "["
   call_later      | "]"
   note_list       | "l \r"
+  name_deputy     | "s"
   set_times       | "t\x155\r\x152\r"
   order           | "o"
   mark            | "x"

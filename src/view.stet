@@ -25,6 +25,7 @@ const tree_keys = [
   ("h", "put at top"),
   ("[ ]", "call earlier, later"),
   ("l", "phone list"),
+  ("s", "deputy ★"),
   ("t", "call times"),
   ("o", "auto-order"),
   ("x", "unreachable"),
@@ -87,6 +88,7 @@ fn handle_keys(edit app: App) {
   if ui.is_pressed(:char('[')) { app.change_selected(edits.call_earlier) }
   if ui.is_pressed(:char(']')) { app.change_selected(edits.call_later) }
   if ui.is_pressed(:char('l')) { app.start_noting_lists() }
+  if ui.is_pressed(:char('s')) { app.change_selected(edits.toggle_deputy) }
   if ui.is_pressed(:char('t')) { app.start_setting_times() }
   if ui.is_pressed(:char('o')) { app.order_calls() }
   if ui.is_pressed(:char('x')) { app.change_selected(edits.toggle_unreachable) }
@@ -112,6 +114,10 @@ fn selected_lines(app: App) {
     ui.label(wording.name_and_phone(row.person), style: bold)
     ui.label(wording.languages(row.person), width: :fill)
   })
+
+  if row.person.is_deputy and row.parent is some(owner) {
+    ui.text("Deputy for {app.cascade.rows[owner].person.name}.")
+  }
 
   ui.label(wording.full_outcome(app.cascade.value, row))
 }

@@ -141,6 +141,22 @@ test "those who could inherit a list are offered it first" {
   expect after_typing(plan_of("Ann"), ["l "]).0.revision == 0
 }
 
+test "s names a deputy, who is marked in the tree, and s again ends that" {
+  screen = screen_after([down, "s", down, down, "s"])
+  expect line_with(screen, "Bo").starts_with("├ ★ Bo")
+    and line_with(screen, "Di").starts_with("├ ★ Di")
+  expect screen.contains("Deputy for Cy.") and not screen.contains("Deputy for Ann.")
+  expect not screen_after([down, "ss"]).contains("Deputy for")
+  expect shape_after([down, "s", down, "s"]) == "Ann(Bo Cy*(Di Ed))"
+  expect shape_after([down, "s", down, "su"]) == "Ann(Bo* Cy(Di Ed))"
+}
+
+test "a deputy's mark shows before a long name, at the bottom of a deep tree" {
+  outline = List.filled_by(40, at => "{"  ".repeat(at)}P{at}{"-long".repeat(9)}").join("\n")
+  screen = after_typing(plan_of(outline), ["\x1b[F", "sx"]).1
+  expect screen.contains("└ ✗ ★ P39") and screen.contains("Deputy for P38{"-long".repeat(9)}.")
+}
+
 test "t sets how long calls take" {
   expect screen_after(["t\x155\r\x152\r", down, "x"]).contains("4 of 5 hear within 17 min")
   expect screen_after(["t\x150\r\r"]).contains("from 1 to 999")
