@@ -3,6 +3,7 @@
 import extra/tui
 import ./cascade { Cascade, Row }
 import ./edits
+import ./outline { Outline }
 import ./people { Person, can_call, can_talk }
 import ./tree { Plan, without_marks }
 
@@ -27,32 +28,24 @@ pub data Step { person: Person, language: Text?, if_no_answer: Fallback }
 
 pub type Fallback = carry_on | take_over(List<Step>) | no_phone_list
 
-// The rows of the people on the list of the row `owner`, in order.
-pub spec fn list_of(rows: [Row], owner: Int) -> [Int] {
-  claim every at in result { 0 <= at < rows.size }
-
-  last = rows.last() else return []
-  before = list_of(rows[..rows.size - 1], owner)
-  if last.parent == owner { before + [rows.size - 1] } else { before }
-}
-
 // The steps are the whole list of the row `owner`, in order.
-pub spec fn covers_list(steps: [Step], holder: Person, owner: Int, rows: [Row]) -> Bool {
-  list = list_of(rows, owner)
+pub spec fn covers_list(steps: [Step], holder: Person, owner: Int, outline: Outline) -> Bool {
+  list = outline.entries.get(owner)?.calls else return false
   steps.size == list.size
-    and every place, step in steps { covers_call(step, holder, list[place], rows) }
+    and every place, step in steps { covers_call(step, holder, list[place], outline) }
 }
 
 // The step is for the row `at`, and goes on to that person's list if `holder` could take it over.
-pub spec fn covers_call(step: Step, holder: Person, at: Int, rows: [Row]) -> Bool {
-  rows.get(at)?.person == step.person
+pub spec fn covers_call(step: Step, holder: Person, at: Int, outline: Outline) -> Bool {
+  entry = outline.entries.get(at) else return false
+  entry.person == step.person
     and is_shared(step.language, holder, step.person)
     and match step.if_no_answer {
-      :carry_on => not can_call(holder, step.person) or list_of(rows, at).size == 0
+      :carry_on => not can_call(holder, step.person) or entry.calls.size == 0
       :no_phone_list => not step.person.list_holders.has(holder.id)
       :take_over(more) => step.person.has_number()
         and step.person.list_holders.has(holder.id)
-        and covers_list(more, holder, at, rows)
+        and covers_list(more, holder, at, outline)
     }
 }
 
@@ -70,44 +63,38 @@ pub fn make(take plan: Plan) -> List<Card> {
     result.size == timed.rows.size and every at, card in result {
       card.row == timed.rows[at]
         and card.caller == card.row.parent.map(owner => timed.rows[owner].person)
-        and covers_list(card.steps, card.row.person, at, timed.rows)
+        and covers_list(card.steps, card.row.person, at, timed.outline)
     }
   }
 
   edits.clear_marks(edit plan)
-  rows = Cascade(plan).rows
-  var lists = List<List<Size>>.filled(rows.size, [])
-  for at, row in rows {
-    invariant every owner, list in lists { list == list_of(rows[..at], owner) }
-
-    if row.parent is some(owner) { lists[owner].push(at) }
-  }
-
+  cascade = Cascade(plan)
+  rows = cascade.rows
   List.filled_by(rows.size, at => Card {
     row: rows[at],
     caller: rows[at].parent.map(owner => rows[owner].person),
-    steps: steps_for(rows[at].person, at, rows, lists),
+    steps: steps_for(rows[at].person, at, cascade.outline),
   })
 }
 
 // What `holder` does with the list of the row `owner`.
-fn steps_for(holder: Person, owner: Size, rows: [Row], lists: [List<Size>]) -> List<Step> {
-  proved require lists.size == rows.size and every at, list in lists { list == list_of(rows, at) }
-  claim covers_list(result, holder, owner, rows)
+fn steps_for(holder: Person, owner: Size, outline: Outline) -> List<Step> {
+  claim covers_list(result, holder, owner, outline)
 
+  list = outline.entries[owner].calls
   var steps = List<Step>()
-  for done, at in lists[owner] {
+  for done, at in list {
     invariant steps.size == done
-      and every place, step in steps { covers_call(step, holder, lists[owner][place], rows) }
+      and every place, step in steps { covers_call(step, holder, list[place], outline) }
 
-    person = rows[at].person
+    person = outline.entries[at].person
     language = shared_language(holder, person)
     if_no_answer: Fallback = if language is none
         or not person.has_number()
-        or lists[at].is_empty() {
+        or outline.entries[at].calls.is_empty() {
       :carry_on
     } else if person.list_holders.has(holder.id) {
-      :take_over(steps_for(holder, at, rows, lists))
+      :take_over(steps_for(holder, at, outline))
     } else {
       :no_phone_list
     }

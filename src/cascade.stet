@@ -1,10 +1,8 @@
 // Works out when each person hears the news, or why they don't. Times are minutes after the head of
 // the tree has it.
-import ./people { Person, can_call, can_talk }
-import ./tree {
-  Branch, Plan, Timing, all_answer, calls_made, everyone, list_parents, list_rounds, parents,
-  rounds,
-}
+import ./outline { Outline }
+import ./people { can_call, can_talk, Person }
+import ./tree { Plan, Timing, all_answer, everyone, parents, rounds }
 
 // `caller` is a row of the cascade.
 pub data Call { caller: Size, start: Int, end: Int }
@@ -37,22 +35,38 @@ pub fn Row.heard_at(self) -> Int? {
   }
 }
 
-// The rows are in the order of an outline: each person, and then everyone below them.
+// There's a row for each of the outline's. It's cut off until that person's turn has come.
 pub type Cascade {
   pub readonly timing: Timing,
-  pub readonly rows: List<Row> = [],
+  pub readonly outline: Outline,
+  pub readonly rows: List<Row>,
   // When the last person to hear does so.
   pub readonly finish: Int = 0,
   // For each row, when that person can next start a call.
-  pub readonly free_at: List<Int> = [],
+  pub readonly free_at: List<Int>,
+  // The rows whose turn has come, in that order.
+  pub readonly turns: ProofOnly<List<Size>> = proof_only([]),
 }
-  claim @free_at.size == @rows.size
-  claim every at, row in @rows { refers_up(row, at) }
+  claim @free_at.size == @rows.size == @outline.entries.size
+  claim every at, row in @rows {
+    row.person == @outline.entries[at].person and row.parent == @outline.entries[at].parent
+  }
 
-  // Nobody makes two calls at once.
-  claim every later in 0..@rows.size {
+  // A person's turn comes after that of the person whose list they're on.
+  claim every at in @turns { at < @rows.size }
+  claim every at, row in @rows {
+    if @turns.has(at) {
+      if row.parent is some(owner) { @turns.has(owner) }
+    } else {
+      row.outcome is :cut_off
+    }
+  }
+
+  // Nobody makes two calls at once, or out of turn.
+  claim every later in 0..@turns.size {
     every earlier in 0..later {
-      if @rows[earlier].outcome is :called(a) and @rows[later].outcome is :called(b) {
+      if @rows[@turns[earlier]].outcome is :called(a)
+          and @rows[@turns[later]].outcome is :called(b) {
         a.caller != b.caller or a.end <= b.start
       }
     }
@@ -72,12 +86,12 @@ pub type Cascade {
   }
 
   // Nobody waits: a call starts as its caller hears, or as their call before it ends.
-  claim every at, row in @rows {
-    if row.outcome is :called(call) { comes_free(@rows, at, call.caller, call.start) }
+  claim every row in @rows {
+    if row.outcome is :called(call) { comes_free(@rows, call.caller, call.start) }
   }
 
   // Each call falls to the right person, and is made unless something stands in its way.
-  claim every row in @rows { is_handled(@rows, row) }
+  claim every at in @turns { is_handled(@rows, @rows[at]) }
 
   // Nobody hears after the finish, and somebody hears right then.
   claim every row in @rows {
@@ -93,14 +107,8 @@ pub type Cascade {
     if row.outcome is :called(call) { call.end <= @free_at[call.caller] }
   }
   claim every at, row in @rows {
-    if row.heard_at() is not none { comes_free(@rows, @rows.size, at, @free_at[at]) }
+    if row.heard_at() is not none { comes_free(@rows, at, @free_at[at]) }
   }
-
-spec fn refers_up(row: Row, at: Int) -> Bool {
-  (row.parent is none) == (at == 0)
-    and (if row.parent is some(owner) { owner < at })
-    and (if row.outcome is :called(call) { call.caller < at })
-}
 
 spec fn is_possible(rows: [Row], row: Row, call: Call) -> Bool {
   caller = rows.get(call.caller) else return false
@@ -119,10 +127,10 @@ spec fn has_list(rows: [Row], caller: Int, row: Row) -> Bool {
     and (caller == owner or rows[owner].person.list_holders.has(rows[caller].person.id))
 }
 
-// At `minute`, `caller` hears, or ends a call to someone in the first `count` rows.
-spec fn comes_free(rows: [Row], count: Int, caller: Int, minute: Int) -> Bool {
-  rows.get(caller)?.heard_at() == minute or any at, row in rows {
-    at < count and row.outcome is :called(call) and call.caller == caller and call.end == minute
+// At `minute`, `caller` hears, or ends a call.
+spec fn comes_free(rows: [Row], caller: Int, minute: Int) -> Bool {
+  rows.get(caller)?.heard_at() == minute or any row in rows {
+    row.outcome is :called(call) and call.caller == caller and call.end == minute
   }
 }
 
@@ -151,6 +159,23 @@ spec fn falls_to(rows: [Row], row: Row, caller: Int) -> Bool {
   }
 }
 
+// The order in which the turns come for everyone below the row `owner`.
+pub spec fn turns_below(outline: Outline, owner: Int) -> [Int] {
+  decreases (outline.entries.size - owner, 1, 0)
+
+  entry = outline.entries.get(owner) else return []
+  list_turns(outline, owner, entry.calls.size)
+}
+
+// The same, for the first `count` people on that row's list, and everyone below them.
+pub spec fn list_turns(outline: Outline, owner: Int, count: Int) -> [Int] {
+  decreases (outline.entries.size - owner, 0, count)
+
+  entry = outline.entries.get(owner) else return []
+  at = entry.calls.get(count - 1) else return []
+  list_turns(outline, owner, count - 1) + [at] + turns_below(outline, at)
+}
+
 spec fn parent_rows(rows: [Row]) -> [Int?] { rows.map(row => row.parent) }
 
 pub fn Cascade.new(plan: Plan) -> Cascade {
@@ -160,13 +185,28 @@ pub fn Cascade.new(plan: Plan) -> Cascade {
 
   // Each is on the list that the plan puts them on.
   claim if plan.head is some(head) { parent_rows(result.rows) == parents(head, 0, none) }
-  claim result.timing == plan.timing
+  claim result.timing == plan.timing and result.outline == Outline(plan)
+
+  // Everyone's turn comes, in order.
+  claim every at in 0..result.rows.size { result.turns.has(at) }
+  claim if plan.head is not none { result.turns == [0] + turns_below(result.outline, 0) }
   claim if plan.head is some(head) and all_answer(head) {
     result.finish == plan.timing.answered * rounds(head)
   }
 
-  var cascade = Cascade { timing: plan.timing }
-  if plan.head is some(head) { cascade.add_branch(head, none) }
+  outline = Outline(plan)
+  rows = outline.entries.map(entry => Row {
+    person: entry.person,
+    parent: entry.parent,
+    outcome: :cut_off,
+  })
+
+  var cascade = Cascade { timing: plan.timing, free_at: List.filled(rows.size, 0), outline, rows }
+  if plan.head is not none {
+    cascade.take_turn(0)
+    cascade.go_down(0)
+  }
+
   cascade
 }
 
@@ -183,92 +223,33 @@ pub fn Cascade.unreached(self) -> List<Row> {
 // This is after the finish if the last call is a missed one.
 pub fn Cascade.last_call_end(self) -> Int { @free_at.max() else 0 }
 
-// Going down the outline puts inherited calls straight after the missed call that led to them.
-fn Cascade.add_branch(edit self, branch: Branch, parent: Size?) {
-  proved require if parent is some(owner) { owner < @rows.size } else { @rows.is_empty() }
-  spec top = (old @rows).size
-  claim @timing == old @timing and @rows.size > top and @rows[..top] == old @rows
-  claim @rows.map(row => row.person) == (old @rows).map(row => row.person) + everyone(branch)
-  claim parent_rows(@rows) == parent_rows(old @rows) + parents(branch, top, parent)
-  claim @rows[top].person == branch.person and @rows[top].parent == parent
-  claim if all_answer(branch) and @rows[top].outcome is :called(call) {
-    call.end == (old @free_at)[call.caller] + @timing.answered
-  }
-
-  claim if all_answer(branch) { adds_time(old self, self, @rows[top], rounds(branch)) }
-
-  at = @rows.size
-  @add_row(branch.person, parent)
-  spec added = self
-  for done, below in branch.calls {
-    invariant @rows.map(row => row.person)
-      == (old @rows).map(row => row.person)
-        + [branch.person]
-        + branch.calls[..done].flat_map(each => everyone(each))
-    invariant parent_rows(@rows)
-      == parent_rows(old @rows) + [parent] + list_parents(branch.calls[..done], at)
-    invariant if all_answer(branch) {
-      adds_time(old self, self, added.rows[at], list_rounds(branch.person, branch.calls[..done]))
-    }
-
-    invariant if all_answer(branch) and added.rows[at].heard_at() is some(heard) {
-      @free_at[at] == heard + @timing.answered * calls_made(branch.person, branch.calls[..done])
-    }
-
-    spec before = self
-    @add_branch(below, at)
-    spec row = @rows[before.rows.size]
-    spec made = calls_made(branch.person, branch.calls[..done])
-    spec so_far = list_rounds(branch.person, branch.calls[..done])
-
-    prove if all_answer(branch) {
-      if added.rows[at].heard_at() is some(heard) and can_call(branch.person, below.person) {
-        row.outcome is :called(call)
-          and call.caller == at
-          and call.end == heard + @timing.answered * (made + 1)
-          and row.heard_at() == call.end
-      } else {
-        row.outcome is :blocked(_, _) | :cut_off
-      }
-    }
-
-    proof scaled_max(@timing.answered, so_far, made + 1, rounds(below))
+// Gives a turn to everyone below the row `owner`. Going down each branch before the next puts
+// inherited calls straight after the missed call that led to them.
+fn Cascade.go_down(edit self, owner: Size) {
+  for at in copy @outline.entries[owner].calls {
+    @take_turn(at)
+    @go_down(at)
   }
 }
 
-proof fn scaled_max(minutes: Int, so_far: Int, made: Int, length: Int) {
-  require minutes > 0
-  claim minutes * max(so_far, made + length)
-    == max(minutes * so_far, minutes * made + minutes * length)
-}
+fn Cascade.take_turn(edit self, at: Size) {
+  // Nobody has two turns, so nobody is called twice.
+  proved require at < @rows.size and not @turns.has(at)
+  proved require if @rows[at].parent is some(owner) { @turns.has(owner) }
 
-// What a branch in which everyone answers does to the times. `top` is its first row, and `length`
-// is in calls.
-spec fn adds_time(before: Cascade, after: Cascade, top: Row, length: Int) -> Bool {
-  after.finish
-      == (if top.heard_at() is some(heard) {
-        max(before.finish, heard + before.timing.answered * length)
-      } else {
-        before.finish
-      })
-    and before.free_at.size <= after.free_at.size
-    and every at, minute in before.free_at {
-      after.free_at[at]
-        == if top.outcome is :called(call) and call.caller == at { call.end } else { minute }
-    }
-}
+  outcome: Outcome = if @rows[at].parent is some(owner) {
+    @next_call(owner, @rows[at].person)
+  } else {
+    :first
+  }
 
-fn Cascade.add_row(edit self, person: Person, parent: Size?) {
-  proved require if parent is some(owner) { owner < @rows.size } else { @rows.is_empty() }
-
-  outcome: Outcome = if parent is some(owner) { @next_call(owner, person) } else { :first }
-  row = Row { person, parent, outcome }
-  heard_at = row.heard_at()
+  @rows[at].outcome = outcome
+  @turns = proof_only(@turns + [at])
   if outcome is :called(call) { @free_at[call.caller] = call.end }
-  if heard_at is some(minute) { @finish = max(@finish, minute) }
-
-  @free_at.push(heard_at else 0)
-  @rows.push(row)
+  if @rows[at].heard_at() is some(minute) {
+    @free_at[at] = minute
+    @finish = max(@finish, minute)
+  }
 }
 
 // What happens when the turn comes for `person`, who is on the list of the row `owner`.

@@ -1,5 +1,6 @@
 import ./people { Id }
 import ./samples { Draw, drawn_plan, has_digits, plan_of }
+import ./tree { Branch }
 
 // Each person, with the minute that they hear or why they don't.
 fn times(outline: Str) -> Text {
