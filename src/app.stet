@@ -145,7 +145,7 @@ pub fn App.start_noting_lists(edit self) {
 }
 
 // The rows of everyone but the selected person. Those above them come first, the nearest at the
-// top, since only they can inherit the calls.
+// top, since only they and deputies can inherit the calls.
 pub fn App.possible_holders(self) -> List<Size> {
   var holders = Set<Size>(), current = @selected
   while @cascade.rows[current].parent is some(above) {

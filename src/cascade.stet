@@ -1,5 +1,6 @@
 // Works out when each person hears the news, or why they don't. Times are minutes after the head of
 // the tree has it.
+import ./handover { is_handed_over, knows_number }
 import ./outline { Outline }
 import ./people { can_call, can_talk, Person }
 import ./tree { Plan, Timing, all_answer, everyone, parents, rounds }
@@ -11,13 +12,13 @@ pub data Call { caller: Size, start: Int, end: Int }
 pub type Obstacle = no_shared_language | no_number | no_phone_list
 
 pub type Outcome =
-  | first                                 // They're the head of the tree.
-  | called(Call)                          // They answer, unless they're unreachable.
+  | first  // They're the head, or the deputy of one who's unreachable.
+  | called(Call)  // They answer, unless they're unreachable.
   | blocked(caller: Size, why: Obstacle)  // The call falls to someone who can't make it.
-  | cut_off                               // The call falls to nobody.
+  | cut_off  // The call falls to nobody.
 
 // `parent` is the row of the person whose list they're on. If that person doesn't answer, the call
-// comes from someone higher up.
+// comes from someone else.
 pub data Row { person: Person, parent: Size?, outcome: Outcome }
 
 pub fn Row.heard_at(self) -> Int? {
@@ -73,8 +74,8 @@ pub type Cascade {
   }
 
   // Every call is one that its caller can really make.
-  claim every row in @rows {
-    if row.outcome is :called(call) { is_possible(@rows, row, call) }
+  claim every at, row in @rows {
+    if row.outcome is :called(call) { is_possible(@outline, @rows, at, call) }
   }
 
   // A call takes the time that was set for an answered one, or for a missed one.
@@ -91,7 +92,7 @@ pub type Cascade {
   }
 
   // Each call falls to the right person, and is made unless something stands in its way.
-  claim every at in @turns { is_handled(@rows, @rows[at]) }
+  claim every at in @turns { is_handled(@outline, @rows, at) }
 
   // Nobody hears after the finish, and somebody hears right then.
   claim every row in @rows {
@@ -110,21 +111,15 @@ pub type Cascade {
     if row.heard_at() is not none { comes_free(@rows, at, @free_at[at]) }
   }
 
-spec fn is_possible(rows: [Row], row: Row, call: Call) -> Bool {
+spec fn is_possible(outline: Outline, rows: [Row], at: Int, call: Call) -> Bool {
+  row = rows.get(at) else return false
   caller = rows.get(call.caller) else return false
   heard = caller.heard_at() else return false
   heard <= call.start < call.end
     and not caller.person.is_unreachable
     and can_talk(caller.person, row.person)
     and row.person.has_number()
-    and has_list(rows, call.caller, row)
-}
-
-spec fn has_list(rows: [Row], caller: Int, row: Row) -> Bool {
-  owner = row.parent else return false
-  0 <= caller < rows.size
-    and owner < rows.size
-    and (caller == owner or rows[owner].person.list_holders.has(rows[caller].person.id))
+    and knows_number(outline, call.caller, at)
 }
 
 // At `minute`, `caller` hears, or ends a call.
@@ -134,27 +129,44 @@ spec fn comes_free(rows: [Row], caller: Int, minute: Int) -> Bool {
   }
 }
 
-spec fn is_handled(rows: [Row], row: Row) -> Bool {
+spec fn is_handled(outline: Outline, rows: [Row], at: Int) -> Bool {
+  row = rows.get(at) else return false
   owner = row.parent else return row.outcome is :first
   above = rows.get(owner) else return false
+  deputy = outline.entries.get(owner)?.deputy
   match above.outcome {
-    :first if not above.person.is_unreachable => falls_to(rows, row, owner)
-    :called(call) =>
-      falls_to(rows, row, if above.person.is_unreachable { call.caller } else { owner })
+    :first | :called(_) if not above.person.is_unreachable =>
+      falls_to(outline, at, row.outcome, owner)
+    :first if owner == 0 and deputy == at => if row.person.has_number() {
+      row.outcome is :first
+    } else {
+      row.outcome is :blocked(0, :no_number)
+    }
+    :first if owner == 0 and deputy is some(stand_in) and would_answer(outline, stand_in) =>
+      falls_to(outline, at, row.outcome, stand_in)
+    :called(call)
+      if deputy is some(stand_in)
+        and would_answer(outline, stand_in)
+        and is_handed_over(outline, call.caller, at) => falls_to(outline, at, row.outcome, stand_in)
+    :called(call) => falls_to(outline, at, row.outcome, call.caller)
     else => row.outcome is :cut_off
   }
 }
 
-spec fn falls_to(rows: [Row], row: Row, caller: Int) -> Bool {
-  0 <= caller < rows.size and match row.outcome {
+spec fn would_answer(outline: Outline, at: Int) -> Bool {
+  person = outline.entries.get(at)?.person else return false
+  person.has_number() and not person.is_unreachable
+}
+
+spec fn falls_to(outline: Outline, at: Int, outcome: Outcome, caller: Int) -> Bool {
+  from = outline.entries.get(caller)?.person else return false
+  to = outline.entries.get(at)?.person else return false
+  match outcome {
     :called(call) => call.caller == caller
-    :blocked(who, :no_shared_language) =>
-      who == caller and not can_talk(rows[caller].person, row.person)
-    :blocked(who, :no_number) =>
-      who == caller and can_talk(rows[caller].person, row.person) and not row.person.has_number()
-    :blocked(who, :no_phone_list) => who == caller
-      and can_call(rows[caller].person, row.person)
-      and not has_list(rows, caller, row)
+    :blocked(who, :no_shared_language) => who == caller and not can_talk(from, to)
+    :blocked(who, :no_number) => who == caller and can_talk(from, to) and not to.has_number()
+    :blocked(who, :no_phone_list) =>
+      who == caller and can_call(from, to) and not knows_number(outline, caller, at)
     :first | :cut_off => false
   }
 }
@@ -164,16 +176,26 @@ pub spec fn turns_below(outline: Outline, owner: Int) -> [Int] {
   decreases (outline.entries.size - owner, 1, 0)
 
   entry = outline.entries.get(owner) else return []
-  list_turns(outline, owner, entry.calls.size)
+  if entry.person.is_unreachable and entry.deputy is some(deputy) {
+    others = list_turns(outline, owner, entry.calls.size, deputy)
+    if outline.entries[deputy].person.is_unreachable {
+      [deputy] + turns_below(outline, deputy) + others
+    } else {
+      [deputy] + others + turns_below(outline, deputy)
+    }
+  } else {
+    list_turns(outline, owner, entry.calls.size, none)
+  }
 }
 
 // The same, for the first `count` people on that row's list, and everyone below them.
-pub spec fn list_turns(outline: Outline, owner: Int, count: Int) -> [Int] {
+pub spec fn list_turns(outline: Outline, owner: Int, count: Int, skipped: Int?) -> [Int] {
   decreases (outline.entries.size - owner, 0, count)
 
   entry = outline.entries.get(owner) else return []
   at = entry.calls.get(count - 1) else return []
-  list_turns(outline, owner, count - 1) + [at] + turns_below(outline, at)
+  before = list_turns(outline, owner, count - 1, skipped)
+  if at == skipped { before } else { before + [at] + turns_below(outline, at) }
 }
 
 spec fn parent_rows(rows: [Row]) -> [Int?] { rows.map(row => row.parent) }
@@ -226,7 +248,25 @@ pub fn Cascade.last_call_end(self) -> Int { @free_at.max() else 0 }
 // Gives a turn to everyone below the row `owner`. Going down each branch before the next puts
 // inherited calls straight after the missed call that led to them.
 fn Cascade.go_down(edit self, owner: Size) {
+  if @rows[owner].person.is_unreachable and @outline.entries[owner].deputy is some(deputy) {
+    @take_turn(deputy)
+    if @rows[deputy].person.is_unreachable {
+      @go_down(deputy)
+      @go_along(owner, deputy)
+    } else {
+      // A deputy makes the calls that they're handed before their own.
+      @go_along(owner, deputy)
+      @go_down(deputy)
+    }
+  } else {
+    @go_along(owner, none)
+  }
+}
+
+// Goes along the list of the row `owner`, skipping a deputy who has had their turn.
+fn Cascade.go_along(edit self, owner: Size, skipped: Size?) {
   for at in copy @outline.entries[owner].calls {
+    if at == skipped { continue }
     @take_turn(at)
     @go_down(at)
   }
@@ -237,11 +277,7 @@ fn Cascade.take_turn(edit self, at: Size) {
   proved require at < @rows.size and not @turns.has(at)
   proved require if @rows[at].parent is some(owner) { @turns.has(owner) }
 
-  outcome: Outcome = if @rows[at].parent is some(owner) {
-    @next_call(owner, @rows[at].person)
-  } else {
-    :first
-  }
+  outcome: Outcome = if @rows[at].parent is some(owner) { @next_call(owner, at) } else { :first }
 
   @rows[at].outcome = outcome
   @turns = proof_only(@turns + [at])
@@ -252,27 +288,46 @@ fn Cascade.take_turn(edit self, at: Size) {
   }
 }
 
-// What happens when the turn comes for `person`, who is on the list of the row `owner`.
-fn Cascade.next_call(self, owner: Size, person: Person) -> Outcome {
-  caller = @list_caller(owner) else return :cut_off
+// What happens when the turn comes for the row `at`, which is on the list of the row `owner`.
+fn Cascade.next_call(self, owner: Size, at: Size) -> Outcome {
+  person = @rows[at].person
+  if owner == 0 and @rows[owner].person.is_unreachable and @outline.entries[owner].deputy == at {
+    return if person.has_number() { :first } else { :blocked(owner, :no_number) }
+  }
+
+  caller = @caller_of(owner, at) else return :cut_off
   if not @rows[caller].person.shares_language(person) {
     return :blocked(caller, :no_shared_language)
   }
 
   if not person.has_number() { return :blocked(caller, :no_number) }
-  if caller != owner and not @rows[owner].person.list_holders.has(@rows[caller].person.id) {
-    return :blocked(caller, :no_phone_list)
-  }
+  if not handover.has_list(@outline, caller, at) { return :blocked(caller, :no_phone_list) }
 
   start = @free_at[caller]
   length = if person.is_unreachable { @timing.missed } else { @timing.answered }
   :called(Call { caller, start, end: start + length })
 }
 
-// Who makes the calls on the list of the row `owner`: that person, or whoever got no answer from
-// them.
-fn Cascade.list_caller(self, owner: Size) -> Size? {
+// Who the call to the row `at` falls to: the owner of the list, their deputy, or whoever got no
+// answer from them.
+fn Cascade.caller_of(self, owner: Size, at: Size) -> Size? {
   row = @rows[owner]
   if row.heard_at() is not none { return owner }
-  if row.outcome is :called(call) { call.caller } else { none }
+  deputy = @stand_in(owner)
+  match row.outcome {
+    :first => deputy
+    :called(call) if deputy is not none and handover.hands_over(@outline, call.caller, at) => deputy
+    :called(call) => call.caller
+    :blocked(_, _) | :cut_off => none
+  }
+}
+
+// The deputy of the row `owner`, if they've heard the news in that person's place.
+pub fn Cascade.stand_in(self, owner: Size) -> Size? {
+  deputy = try @outline.entries[owner].deputy
+  if @rows[owner].person.is_unreachable and @rows[deputy].heard_at() is not none {
+    deputy
+  } else {
+    none
+  }
 }

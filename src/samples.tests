@@ -1,4 +1,5 @@
 // Trees for the tests.
+import random
 import ./people { Id, Language, Name, Person }
 import ./saved
 import ./tree { Branch, Minutes, Plan, Timing }
@@ -158,6 +159,19 @@ fn draw_deputies(edit branch: Branch, draws: [Draw]) {
     below.person.is_deputy = place == picked
     draw_deputies(edit below, draws)
   }
+}
+
+// Generated trees are seldom deep, with the calls possible all the way down. Most of these are.
+pub fn deep_plan(seed: Int) -> Plan {
+  var rng = random.new(u64(seed))
+  drawn_with_deputies(List.filled_by(16, at => Draw {
+    caller: u8(max(at - 1 - rng.below(4), 0)),
+    speaks: Speaks.all[min(rng.below(8), 3)],
+    is_unreachable: rng.below(2) == 0,
+    lacks_list: u8(rng.below(256) & rng.below(256) & rng.below(256)),
+    number: u8(rng.below(4) + rng.below(2)),
+    deputy: u8(rng.below(2)),
+  }))
 }
 
 // Gives one name to everyone who has a number to be told apart by.

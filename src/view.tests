@@ -1,4 +1,6 @@
-import ./samples { Draw, drawn_plan, has_digits, make_namesakes, plan_of, shape }
+import ./samples {
+  Draw, drawn_plan, drawn_with_deputies, has_digits, make_namesakes, plan_of, shape,
+}
 import ./tree { Plan, Timing }
 import ./typing { Action, after_typing, down, escape, left, render, right, up }
 
@@ -223,8 +225,8 @@ test "u goes back through every earlier plan, one change at a time" (actions: Ac
 fn hears_column(cascade: Cascade, at: Size) -> Text {
   row = cascade.rows[at]
   match row.outcome {
+    :first | :called(_) if row.person.is_unreachable => "no answer"
     :first => "first"
-    :called(_) if row.person.is_unreachable => "no answer"
     :called(call) if call.caller == row.parent => "{call.end} min"
     :called(call) => "{call.end} min from {cascade.rows[call.caller].person.name}"
     :blocked(_, why) => why.name.replace("_", " ")
@@ -243,7 +245,12 @@ test "the screen shows each person's place and time, and names just those who do
   draws: Screenful,
   timing: Timing,
 ) {
-  plan = drawn_plan(draws, timing)
+  check_screen(drawn_plan(draws, timing))
+  check_screen(drawn_with_deputies(draws, timing))
+}
+
+fn check_screen(plan: Plan) {
+  timing = plan.timing
   cascade = Cascade(plan)
   var app = App(plan), session = ui.Session.new((160, 50))
   screen = render(edit session, edit app)
@@ -253,8 +260,10 @@ test "the screen shows each person's place and time, and names just those who do
   for at, row in cascade.rows {
     person = row.person
     (indent, some(rest)) = lines[top + at].cut_text(person.name) else panic("no {person.name}")
-    expect indent.replace("✗ ", "").char_count() == margin + 2 * depth(cascade, at)
-    expect indent.ends_with("✗ ") == person.is_unreachable
+    expect indent.replace("✗ ", "").replace("★ ", "").char_count()
+      == margin + 2 * depth(cascade, at)
+    expect indent.trim_suffix("★ ").ends_with("✗ ") == person.is_unreachable
+    expect indent.ends_with("★ ") == person.is_deputy
     expect rest.contains("×") == (person.is_unreachable and row.outcome is :called(_))
     cells = rest.words().filter(word => not ["■", "×", "─"].any(bar => word.starts_with(bar)))
     spoken = person.languages.map(language => language.name).join(", ")
@@ -272,9 +281,12 @@ test "the screen shows each person's place and time, and names just those who do
       }
     )
   expect lines[0].ends_with("call {timing.answered} min, no answer {timing.missed} min")
-  if draws.size > 1 {
-    heard = draws.size - missing.size
-    count = if missing.is_empty() { "All {heard}" } else { "{heard} of {draws.size}" }
+  total = cascade.rows.size
+  heard = total - missing.size
+  if heard == 0 {
+    expect lines[0].starts_with("Phone tree  Nobody hears")
+  } else if total > 1 {
+    count = if missing.is_empty() { "All {heard}" } else { "{heard} of {total}" }
     expect lines[0].starts_with("Phone tree  {count} hear")
     expect lines[0].contains(" within {cascade.finish} min")
   }

@@ -32,25 +32,26 @@ pub fn brief_outcome(cascade: Cascade, row: Row) -> Text {
 // A sentence that says how the person hears, or why they don't.
 pub fn full_outcome(cascade: Cascade, row: Row) -> Text {
   owner = row.parent else {
-    return if row.person.is_unreachable {
-      "Unreachable, so the calls never start."
-    } else {
-      "Has the news first."
-    }
+    if not row.person.is_unreachable { return "Has the news first." }
+    deputy = cascade.stand_in(0) else return "Unreachable, so the calls never start."
+    return "Unreachable, so {name(cascade, deputy)} has the news first."
   }
 
   match row.outcome {
+    :first if row.person.is_unreachable => "Unreachable too, so the calls never start."
+    :first => "Has the news first, in place of {name(cascade, owner)}."
     :called(call) if row.person.is_unreachable =>
       "Doesn't answer {caller_name(cascade, call.caller, owner)} at minute {call.start}."
     :called(call) => "Hears from {caller_name(cascade, call.caller, owner)} by minute {call.end}."
     :blocked(caller, :no_shared_language) =>
       "Shares no language with {caller_name(cascade, caller, owner)}."
+    :blocked(caller, :no_number) if cascade.rows[caller].person.is_unreachable =>
+      "Has no number, so can't have the news in place of {name(cascade, caller)}."
     :blocked(caller, :no_number) =>
       "Has no number, so {caller_name(cascade, caller, owner)} can't call."
     :blocked(caller, :no_phone_list) =>
       "{name(cascade, caller)} inherits the call, but has no phone list for {name(cascade, owner)}."
     :cut_off => "Nobody makes the calls on {name(cascade, owner)}'s list."
-    :first => panic("the head has no parent")
   }
 }
 
