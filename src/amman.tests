@@ -216,6 +216,49 @@ test "a deputy is handed a call that the caller couldn't make" {
     == "Layla 16-19, Faris 19-22, Faris 22-25"
 }
 
+fn cards_with_deputies() -> List<Text> {
+  keys = [on("Omar", "s"), on("Idriss", "s"), on("Yousef", "s")]
+  card_texts(after_typing(amman(), keys).0.plan.value)
+}
+
+test "the head's card goes to a deputy first, and says what to hand over" {
+  rania = cards_with_deputies()[0]
+  expect rania.contains(
+    [
+      "4. Layla Mansour, tel 06 555 0110 (Arabic) Only if no answer, call:",
+      "4.1. Their deputy, Yousef Darwish, tel 06 555 0112 (Arabic)",
+      "If they answer, hand over these calls, and skip them yourself: - Nour Saleh, tel 06 555 0111",
+      "Only if no answer, call: 4.1.1. Dilan",
+    ].join(" ")
+  )
+  expect rania.ends_with(
+    "4.2. Only if Yousef Darwish (4.1) didn't answer: Nour Saleh, tel 06 555 0111 (Arabic)"
+  )
+  expect rania.contains("2.1.1. Their deputy, Idriss Mahamat, tel 06 555 0105 (Arabic)")
+}
+
+test "a deputy's card gives the calls that they may be handed, apart from their own" {
+  texts = cards_with_deputies()
+  expect texts[11].contains(
+    [
+      "AS DEPUTY You stand in for Layla Mansour. You may be handed some of these calls.",
+      "Only when asked, make those first, in order: D1. Nour Saleh, tel 06 555 0111 (Arabic) ",
+      "Then your own calls, in this order: 1. Dilan Hasan, tel 06 555 0113 (Kurdish) 2. Faris",
+    ].join(" ")
+  )
+  expect texts[1] == card_texts(amman())[1]
+}
+
+test "the head's deputy has the head's list, and only a deputy's number from a list that they lack" {
+  omar = cards_with_deputies()[2]
+  expect omar.contains("You stand in for Rania Haddad. If the news comes to you in their place")
+  expect omar.contains("D1. Huda Nasser, tel 06 555 0102")
+    and omar.contains("D2. Tom Okello, tel 06 555 0107")
+  expect omar.contains("D3. Layla Mansour, tel 06 555 0110")
+  expect omar.contains("D3.1. Their deputy, Yousef Darwish, tel 06 555 0112")
+  expect omar.contains("skip them yourself: - Nour Saleh If") and not omar.contains("06 555 0111")
+}
+
 // The first names of the deputies, from the top down.
 fn deputies(app: App) -> Text {
   app.cascade.rows

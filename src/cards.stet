@@ -3,8 +3,9 @@
 import extra/tui
 import ./cascade { Cascade, Row }
 import ./edits
-import ./outline { Outline }
-import ./people { Person, can_call, can_talk }
+import ./handover { is_handed_over, knows_number }
+import ./outline { Entry, Outline }
+import ./people { Id, Person, can_call, can_talk }
 import ./tree { Plan, without_marks }
 
 // At ten characters to the inch, a card is about as wide as a pocket notebook.
@@ -19,33 +20,92 @@ const cut = "- ".repeat(card_columns / 2).trim_end() + "\n"
 // Sheets that were written earlier are recognized by this, so it mustn't change.
 pub const sheet_start = "{cut}{heading}\n"
 
-// `row` is where the holder stands when everyone answers.
-pub data Card { row: Row, caller: Person?, steps: List<Step> }
+// `row` is where the holder stands when everyone answers. A deputy has `stand_in`, which is the
+// calls on their caller's list that they may be asked to make.
+pub data Card { row: Row, caller: Person?, steps: List<Step>, stand_in: List<Step>? }
 
-// A person for the card's holder to call, in `language`, unless they share none or the number is
-// blank.
-pub data Step { person: Person, language: Text?, if_no_answer: Fallback }
+// A person for the card's holder to call, in `language`, unless they share none, the number is
+// blank or the holder lacks the phone list that they need for it.
+pub data Step {
+  person: Person,
+  language: Text?,
+  has_list: Bool,
+  role: Role,
+  if_no_answer: Fallback,
+}
+
+pub type Role =
+  | ordinary
+  | deputy       // They stand in for the person who didn't answer.
+  | handed_over  // That deputy makes this call, if they answer.
 
 pub type Fallback = carry_on | take_over(List<Step>) | no_phone_list
 
-// The steps are the whole list of the row `owner`, in order.
-pub spec fn covers_list(steps: [Step], holder: Person, owner: Int, outline: Outline) -> Bool {
-  list = outline.entries.get(owner)?.calls else return false
-  steps.size == list.size
-    and every place, step in steps { covers_call(step, holder, list[place], outline) }
+// The steps are for the rows in `list`, in order. `holder` is a row too.
+pub spec fn covers_list(
+  steps: [Step],
+  holder: Int,
+  list: [Size],
+  is_inherited: Bool,
+  outline: Outline,
+) -> Bool {
+  steps.size == list.size and every place, step in steps {
+    covers_call(step, holder, list[place], is_inherited, outline)
+  }
 }
 
-// The step is for the row `at`, and goes on to that person's list if `holder` could take it over.
-pub spec fn covers_call(step: Step, holder: Person, at: Int, outline: Outline) -> Bool {
+// The step is for the row `at`, and goes on to that person's list if `holder` could take it over,
+// or if it has a deputy.
+pub spec fn covers_call(
+  step: Step,
+  holder: Int,
+  at: Int,
+  is_inherited: Bool,
+  outline: Outline,
+) -> Bool {
+  caller = outline.entries.get(holder)?.person else return false
   entry = outline.entries.get(at) else return false
+  can_go_on = entry.person.list_holders.has(caller.id) or entry.deputy is not none
   entry.person == step.person
-    and is_shared(step.language, holder, step.person)
+    and is_shared(step.language, caller, step.person)
+    and step.has_list == knows_number(outline, holder, at)
+    and (step.role is :deputy) == (is_inherited and is_deputy(outline, at))
+    and (step.role is :handed_over) == (is_inherited and is_handed_over(outline, holder, at))
     and match step.if_no_answer {
-      :carry_on => not can_call(holder, step.person) or entry.calls.size == 0
-      :no_phone_list => not step.person.list_holders.has(holder.id)
+      :carry_on => not can_call(caller, step.person) or not step.has_list or entry.calls.size == 0
+      :no_phone_list => not can_go_on
       :take_over(more) => step.person.has_number()
-        and step.person.list_holders.has(holder.id)
-        and covers_list(more, holder, at, outline)
+        and can_go_on
+        and covers_list(
+          more,
+          holder,
+          (if entry.deputy is some(deputy) { [deputy] } else { [] }) + others(entry),
+          true,
+          outline,
+        )
+    }
+}
+
+pub spec fn is_deputy(outline: Outline, at: Int) -> Bool {
+  owner = outline.entries.get(at)?.parent else return false
+  outline.entries.get(owner)?.deputy == at
+}
+
+// The rows on a person's list, apart from their deputy's.
+pub spec fn others(entry: Entry) -> [Size] { entry.calls.filter(at => at != entry.deputy) }
+
+// The head's deputy has the head's whole list. Any other has calls from their caller's.
+pub spec fn covers_stand_in(stand_in: List<Step>?, holder: Int, outline: Outline) -> Bool {
+  steps = stand_in else return not is_deputy(outline, holder)
+  owner = outline.entries.get(holder)?.parent else return false
+  list = others(outline.entries[owner])
+  is_deputy(outline, holder)
+    and if owner == 0 {
+      covers_list(steps, holder, list, false, outline)
+    } else {
+      every step in steps {
+        any at in list { covers_call(step, holder, at, false, outline) }
+      }
     }
 }
 
@@ -63,46 +123,90 @@ pub fn make(take plan: Plan) -> List<Card> {
     result.size == timed.rows.size and every at, card in result {
       card.row == timed.rows[at]
         and card.caller == card.row.parent.map(owner => timed.rows[owner].person)
-        and covers_list(card.steps, card.row.person, at, timed.outline)
+        and covers_list(card.steps, at, timed.outline.entries[at].calls, false, timed.outline)
+        and covers_stand_in(card.stand_in, at, timed.outline)
     }
   }
 
   edits.clear_marks(edit plan)
   cascade = Cascade(plan)
-  rows = cascade.rows
-  List.filled_by(rows.size, at => Card {
-    row: rows[at],
-    caller: rows[at].parent.map(owner => rows[owner].person),
-    steps: steps_for(rows[at].person, at, cascade.outline),
-  })
+  outline = cascade.outline
+  var cards = List<Card>(), handed = Set<Id>()
+  var stand_ins = List<List<Step>?>.filled(outline.entries.size, none)
+  for at, entry in outline.entries {
+    // Only those above this row, and their deputies, can miss a call to it. So `handed` already has
+    // all that any card says to hand to its deputy.
+    if entry.deputy is some(deputy) {
+      list = entry.calls
+        .filter(below => below != deputy)
+        .filter(below => at == 0 or handed.has(outline.entries[below].person.id))
+      steps = steps_for(deputy, list, false, outline)
+      note_handed(steps, edit handed)
+      stand_ins[deputy] = steps
+    }
+
+    steps = steps_for(at, entry.calls, false, outline)
+    note_handed(steps, edit handed)
+    cards.push(Card {
+      row: cascade.rows[at],
+      caller: entry.parent.map(owner => outline.entries[owner].person),
+      steps,
+      stand_in: stand_ins[at].take(),
+    })
+  }
+
+  cards
 }
 
-// What `holder` does with the list of the row `owner`.
-fn steps_for(holder: Person, owner: Size, outline: Outline) -> List<Step> {
-  claim covers_list(result, holder, owner, outline)
+fn note_handed(steps: [Step], edit handed: Set<Id>) {
+  for step in steps {
+    if step.role is :handed_over { handed.add(step.person.id) }
+    if step.if_no_answer is :take_over(more) { note_handed(more, edit handed) }
+  }
+}
 
-  list = outline.entries[owner].calls
+// What the row `holder` does with these rows, which are inherited if they follow a missed call.
+fn steps_for(holder: Size, list: [Size], is_inherited: Bool, outline: Outline) -> List<Step> {
+  claim covers_list(result, holder, list, is_inherited, outline)
+
+  caller = outline.entries[holder].person
   var steps = List<Step>()
   for done, at in list {
-    invariant steps.size == done
-      and every place, step in steps { covers_call(step, holder, list[place], outline) }
+    invariant steps.size == done and every place, step in steps {
+      covers_call(step, holder, list[place], is_inherited, outline)
+    }
 
-    person = outline.entries[at].person
-    language = shared_language(holder, person)
+    entry = outline.entries[at]
+    person = entry.person
+    language = shared_language(caller, person)
+    has_list = handover.has_list(outline, holder, at)
     if_no_answer: Fallback = if language is none
         or not person.has_number()
-        or outline.entries[at].calls.is_empty() {
+        or not has_list
+        or entry.calls.is_empty() {
       :carry_on
-    } else if person.list_holders.has(holder.id) {
-      :take_over(steps_for(holder, at, outline))
+    } else if entry.deputy is some(deputy) {
+      inherited = [deputy] + entry.calls.filter(below => below != deputy)
+      :take_over(steps_for(holder, inherited, true, outline))
+    } else if person.list_holders.has(caller.id) {
+      :take_over(steps_for(holder, entry.calls, true, outline))
     } else {
       :no_phone_list
     }
 
-    steps.push(Step { person, language, if_no_answer })
+    role: Role = if is_inherited { inherited_role(holder, at, outline) } else { :ordinary }
+    steps.push(Step { person, language, has_list, role, if_no_answer })
   }
 
   steps
+}
+
+fn inherited_role(holder: Size, at: Size, outline: Outline) -> Role {
+  if outline.entries[at].parent is some(owner) and outline.entries[owner].deputy == at {
+    return :deputy
+  }
+
+  if handover.hands_over(outline, holder, at) { :handed_over } else { :ordinary }
 }
 
 fn shared_language(holder: Person, called: Person) -> Text? {
@@ -117,11 +221,32 @@ pub fn Card.lines(self) -> List<Text> {
   lines.push("")
   add_wrapped(edit lines, "", @incoming_call())
   lines.push("")
-  lines.push(
-    if @steps.is_empty() { "You have nobody to call." } else { "Then call, in this order:" }
-  )
+  if @stand_in is some(steps) {
+    lines.push("AS DEPUTY")
+    caller = @caller else panic("a deputy is on someone's list")
+    duty = standing_in(@row.parent == 0, not steps.is_empty())
+    add_wrapped(edit lines, "", words("You stand in for {caller.name}. {duty}"))
+    add_steps(edit lines, steps, "D")
+    lines.push("")
+  }
+
+  lines.push(own_calls(@stand_in is not none, not @steps.is_empty()))
   add_steps(edit lines, @steps)
   lines
+}
+
+table own_calls(is_deputy: Bool, has_calls: Bool) -> Str {
+  false | true  => "Then call, in this order:"
+  false | false => "You have nobody to call."
+  true  | true  => "Then your own calls, in this order:"
+  true  | false => "You have no calls of your own."
+}
+
+table standing_in(is_for_head: Bool, has_calls: Bool) -> Str {
+  true  | true  => "If the news comes to you in their place, and only when asked, make these calls first:"
+  true  | false => "If the news comes to you in their place, they have no other calls."
+  false | true  => "You may be handed some of these calls. Only when asked, make those first, in order:"
+  false | false => "There are no calls to hand you."
 }
 
 fn Card.incoming_call(self) -> List<Text> {
@@ -138,17 +263,25 @@ fn add_steps(edit lines: List<Text>, steps: [Step], missed: Str = "", indent: Si
     number = "{missed}{at + 1}."
     label = "{" ".repeat(indent)}{number} "
     under = " ".repeat(label.size)
+    lead = words(match step.role {
+      :ordinary => ""
+      :deputy => "Their deputy,"
+      :handed_over => "Only if {steps[0].person.name} ({missed}1) didn't answer:"
+    })
+
     language = step.language else {
-      add_wrapped(edit lines, label, skipped_call(step.person, "no shared language"))
+      add_wrapped(edit lines, label, lead + skipped_call(step, "no shared language"))
       continue
     }
 
-    if not step.person.has_number() {
-      add_wrapped(edit lines, label, skipped_call(step.person, "no number"))
+    if not step.person.has_number() or not step.has_list {
+      why = if step.person.has_number() { "no phone list" } else { "no number" }
+      add_wrapped(edit lines, label, lead + skipped_call(step, why))
       continue
     }
 
-    add_wrapped(edit lines, label, contact(step.person) + words("({language})"))
+    add_wrapped(edit lines, label, lead + contact(step.person) + words("({language})"))
+    if step.role is :deputy { add_handover(edit lines, under, steps) }
     match step.if_no_answer {
       :carry_on => {}
       :take_over(inherited) => {
@@ -160,9 +293,33 @@ fn add_steps(edit lines: List<Text>, steps: [Step], missed: Str = "", indent: Si
   }
 }
 
-// The number tells the coordinator which of two namesakes is meant.
-fn skipped_call(person: Person, why: Str) -> List<Text> {
-  var who = if person.has_number() { contact(person) } else { words(person.name) }
+// What to do if the deputy, who is the first of these steps, answers.
+fn add_handover(edit lines: List<Text>, under: Str, steps: [Step]) {
+  if not steps.any(step => step.role is :handed_over) {
+    return add_wrapped(edit lines, under, words("If they answer, hand over no calls."))
+  }
+
+  add_wrapped(
+    edit lines,
+    under,
+    words("If they answer, hand over these calls, and skip them yourself:"),
+  )
+  for step in steps {
+    if step.role is :handed_over { add_wrapped(edit lines, "{under}- ", named(step)) }
+  }
+}
+
+// The number tells which of two namesakes is meant, but only someone who has it is shown it.
+fn named(step: Step) -> List<Text> {
+  if step.person.has_number() and step.has_list {
+    contact(step.person)
+  } else {
+    words(step.person.name)
+  }
+}
+
+fn skipped_call(step: Step, why: Str) -> List<Text> {
+  var who = named(step)
   who[who.size - 1].add(":")
   who + words("{why}. Tell the coordinator.")
 }

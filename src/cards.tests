@@ -1,5 +1,7 @@
 import ./people { Id, Language }
-import ./samples { Draw, drawn_plan, has_digits, make_namesakes, plan_of }
+import ./samples {
+  Draw, deep_plan, drawn_plan, drawn_with_deputies, has_digits, make_namesakes, plan_of,
+}
 import ./tree { Branch, Timing }
 
 const office = """
@@ -67,8 +69,55 @@ test "a card warns someone whom the news can't reach" {
   expect card_text(4).contains("As the tree stands, the news won't reach")
 }
 
+const with_deputy = """
+  Ann
+    Bo +Di
+      Cy
+      Di *
+        Ed
+      Flo +Ann
+        Gus
+  """
+
+test "after a missed call the deputy comes first, with the calls to hand over" {
+  expect make(plan_of(with_deputy))[0].lines()[5..].join("\n") == """
+    Then call, in this order:
+    1. Bo, tel 555 101 (Arabic)
+       Only if no answer, call:
+       1.1. Their deputy, Di, tel 555 103
+            (Arabic)
+            If they answer, hand over these
+            calls, and skip them yourself:
+            - Cy, tel 555 102
+            If no answer, tell the coordinator.
+       1.2. Only if Di (1.1) didn't answer: Cy,
+            tel 555 102 (Arabic)
+       1.3. Flo, tel 555 105 (Arabic)
+            Only if no answer, call:
+          1.3.1. Gus, tel 555 106 (Arabic)
+    """
+}
+
+test "a deputy's card has the calls that they may be handed, and no others" {
+  expect make(plan_of(with_deputy))[3].lines()[6..].join("\n") == """
+    AS DEPUTY
+    You stand in for Bo. You may be handed some
+    of these calls. Only when asked, make those
+    first, in order:
+    D1. Cy, tel 555 102 (Arabic)
+
+    Then your own calls, in this order:
+    1. Ed, tel 555 104 (Arabic)
+    """
+}
+
+test "that includes a call that only another deputy, later in the tree, would hand them" {
+  outline = with_deputy.replace("Bo +Di", "Bo +Di +Hal").replace("Ann\n  Bo", "Ann +Hal\n  Bo")
+  expect make(plan_of("{outline}\n  Hal *"))[3].lines().has("D2. Flo, tel 555 105 (Arabic)")
+}
+
 test "everyone has a card, and a page breaks only between cards" (draws: List<Draw>) {
-  cards = make(drawn_plan(draws))
+  cards = make(if each(false, true) { drawn_with_deputies(draws) } else { drawn_plan(draws) })
   pages = sheet(cards).split('\x0c').list()
   for at, draw in draws {
     number = if draw.number % 5 == 4 { "___________" } else { "555 {100 + at}" }
@@ -100,9 +149,11 @@ fn follow(
   edit minute: Int,
   edit calls: List<(Int, Id, Id)>,
 ) {
+  var handed = List<Id>()
   for step in steps {
-    if step.language is none or not has_digits(step.person) { continue }
     called = step.person.id
+    if step.language is none or not has_digits(step.person) or not step.has_list { continue }
+    if handed.has(called) { continue }
     calls.push((minute, holder, called))
     if away.has(called) {
       minute += 1
@@ -112,54 +163,118 @@ fn follow(
     } else {
       minute += 3
       theirs = cards.first_where(card => card.row.person.id == called) else panic("no card")
+      if step.role is :deputy {
+        handed = steps.filter(other => other.role is :handed_over).map(other => other.person.id)
+      }
+
+      first = (theirs.stand_in else []).filter(other => handed.has(other.person.id))
       var their_minute = minute
-      follow(cards, called, theirs.steps, away, edit their_minute, edit calls)
+      follow(cards, called, first + theirs.steps, away, edit their_minute, edit calls)
     }
   }
 }
 
 test "following the cards gives the calls that the screen shows" (draws: List<Draw>) {
-  plan = drawn_plan(draws)
+  plan = if each(false, true) { drawn_with_deputies(draws) } else { drawn_plan(draws) }
   cards = make(plan)
-  head = cards.first() else return
   rows = Cascade(plan).rows
   away = Set.of(rows.filter(row => row.person.is_unreachable).map(row => row.person.id))
 
-  var minute = 0, followed = List<(Int, Id, Id)>()
-  follow(cards, head.row.person.id, head.steps, away, edit minute, edit followed)
-  expect followed == rows.filter_map(row => {
+  var followed = List<(Int, Id, Id)>()
+  if rows.find_where(row => row.heard_at() == 0) is some(first) {
+    var minute = 0
+    steps = (cards[first].stand_in else []) + cards[first].steps
+    follow(cards, rows[first].person.id, steps, away, edit minute, edit followed)
+  }
+
+  shown = rows.filter_map(row => {
     :called(call) = row.outcome else return none
     (call.start, rows[call.caller].person.id, row.person.id)
   })
+
+  expect followed.size == shown.size and Set.of(followed) == Set.of(shown)
 }
 
 // The rest of these tests read only the printed sheet, as the staff will.
 
-// Each instruction has its label, such as "2.1.", and its lines are joined up again.
-data Printed { holder: Text, incoming: Text, instructions: Map<Text, Text> }
+// Each instruction has its label, such as "2.1." or "D1.", and its lines are joined up again.
+// `as_deputy` is what a deputy's card says before the calls that they may be handed.
+data Printed { holder: Text, incoming: Text, as_deputy: Text?, instructions: Map<Text, Text> }
 
 fn joined(lines: Str) -> Text { lines.lines().map(line => line.trim()).join(" ") }
 
-fn read_card(text: Str) -> Printed {
-  [top, incoming, calls] = text.trim().split_text("\n\n").list() else panic("can't read {text}")
-  var instructions = Map<Text, Text>(), label = ""
-  for line in calls.lines()[1..] {
+// Adds the instructions in a part of a card, and returns the words before them.
+fn read_calls(part: Str, edit instructions: Map<Text, Text>) -> Text {
+  var label = "", before = List<Str>()
+  for line in part.lines() {
     (first, rest) = line.trim().cut(' ')
-    if first.ends_with(".") and first.replace(".", "").to_int() is not none {
+    if first.ends_with(".") and first.trim_prefix("D").replace(".", "").to_int() is not none {
       label = first
       expect not instructions.has(label)
       instructions[label] = rest else ""
+    } else if label.is_empty() {
+      before.push(line)
     } else {
       instructions[label].add(" {line.trim()}")
     }
   }
 
-  expect calls.starts_with("You have nobody to call.") == instructions.is_empty()
+  before.join(" ")
+}
+
+fn read_card(text: Str) -> Printed {
+  parts = text.trim().split_text("\n\n").list()
+  var instructions = Map<Text, Text>()
+  as_deputy: Text? = if parts.size == 4 { read_calls(parts[2], edit instructions) } else { none }
+  expect parts.size == 3 or as_deputy is not none
+  expect read_calls(parts[parts.size - 1], edit instructions)
+    == if instructions.has("1.") {
+      if as_deputy is none {
+        "Then call, in this order:"
+      } else {
+        "Then your own calls, in this order:"
+      }
+    } else {
+      if as_deputy is none { "You have nobody to call." } else { "You have no calls of your own." }
+    }
+
   Printed {
-    holder: joined(top).trim_prefix("PHONE TREE "),
-    incoming: joined(incoming),
+    holder: joined(parts[0]).trim_prefix("PHONE TREE "),
+    incoming: joined(parts[1]),
+    as_deputy,
     instructions,
   }
+}
+
+// The labels of the instructions that are numbered after `missed`.
+fn Printed.labels(self, missed: Str) -> List<Text> {
+  var labels = List<Text>()
+  while @instructions.has("{missed}{labels.size + 1}.") {
+    labels.push("{missed}{labels.size + 1}.")
+  }
+
+  labels
+}
+
+// The labels of the calls that a deputy is asked to make. Each is named with or without a number.
+fn Printed.asked(self, handed: [Text]) -> List<Text> {
+  labels = @labels("D").filter(label => handed.any(who => {
+    @instructions[label].starts_with("{who} (") or @instructions[label].starts_with("{who}, tel ")
+  }))
+
+  expect labels.size == handed.size
+  labels
+}
+
+// The calls that an instruction says to hand over, and what it says after them.
+fn read_handover(text: Str) -> (List<Text>, Text) {
+  if text.strip_prefix(" If they answer, hand over no calls.") is some(rest) { return ([], rest) }
+  listed = text.strip_prefix(" If they answer, hand over these calls, and skip them yourself: - ")
+    else return ([], text)
+  names = listed
+    .trim_suffix(" Only if no answer, call:")
+    .trim_suffix(" If no answer, tell the coordinator.")
+  (names.split_text(" - ").map(name => "{name}"), listed[names.size..])
 }
 
 fn cut_up(printed: Str) -> List<Printed> {
@@ -178,59 +293,64 @@ fn told_apart(person: Person) -> Text {
 
 data Dialed { start: Int, end: Int, caller: Person, called: Person }
 
-// The staff act out their cards. `reported` has those that the coordinator is told about.
+// The staff act out their cards. `reported` has how the cards name those that the coordinator is
+// told about.
 data Drill {
   cards: List<Printed>,
   staff: List<Person>,
   timing: Timing,
   calls: List<Dialed> = [],
-  reported: List<Person> = [],
+  reported: List<Text> = [],
 }
 
-fn Drill.hear(edit self, person: Person, minute: Int) {
+// They're asked to make the calls in `handed`, or with none, all those that they have as a deputy.
+fn Drill.hear(edit self, person: Person, minute: Int, handed: List<Text>?) {
   card = @cards.first_where(card => card.holder == name_and_number(person)) else panic("no card")
-  _ = @go_down(person, card.instructions, "", minute)
+  first = if handed is some(names) { card.asked(names) } else { card.labels("D") }
+  _ = @go_down(person, card, first + card.labels(""), minute)
 }
 
-// Follows the instructions that are numbered after `missed`, and returns when they're done.
-fn Drill.go_down(
-  edit self,
-  holder: Person,
-  instructions: Map<Text, Text>,
-  missed: Str,
-  start: Int,
-) -> Int {
-  var minute = start
-  for place in 1..=instructions.size {
-    label = "{missed}{place}."
-    instruction = instructions.get(label) else break
-    if instruction.strip_suffix(": no shared language. Tell the coordinator.") is some(who) {
-      @reported.push(@staff.first_where(person => told_apart(person) == who) else panic("no {who}"))
-      continue
+// Follows the instructions that have these labels, and returns when they're done.
+fn Drill.go_down(edit self, holder: Person, card: Printed, labels: [Text], start: Int) -> Int {
+  var minute = start, answered = List<Text>()
+  for label in labels {
+    var instruction = "{card.instructions[label].trim_prefix("Their deputy, ")}"
+    if instruction.cut_text(" didn't answer: ") is (condition, some(otherwise)) {
+      if answered.has(condition) { continue }
+      instruction = "{otherwise}"
     }
 
-    if instruction.strip_suffix(": no number. Tell the coordinator.") is some(name) {
-      skipped = @staff.first_where(person => person.name == name) else panic("no {name}")
-      expect not has_digits(skipped) and holder.shares_language(skipped)
-      @reported.push(skipped)
+    if instruction.strip_suffix(". Tell the coordinator.")?.cut_text(": ")
+        is some((who, some(why))) {
+      expect @staff.any(
+        person => (told_apart(person) == who or person.name == who) and match why {
+          "no shared language" => not holder.shares_language(person)
+          "no number" => holder.shares_language(person) and not has_digits(person)
+          else => why == "no phone list" and holder.shares_language(person) and has_digits(person)
+        }
+      )
+
+      @reported.push(who)
       continue
     }
 
     (who, some(rest)) = instruction.cut_text(" (") else panic("can't read {instruction}")
-    (language, some(if_no_answer)) = rest.cut(')') else panic("can't read {instruction}")
+    (language, some(after)) = rest.cut(')') else panic("can't read {instruction}")
+    (handed, if_no_answer) = read_handover(after)
     called = @staff.first_where(person => name_and_number(person) == who) else panic("no {who}")
-    expect has_digits(called)
+    expect has_digits(called) and not @calls.any(call => call.called == called)
     expect [holder, called].all(person => person.languages.any(spoken => spoken.name == language))
 
     end = minute + if called.is_unreachable { @timing.missed } else { @timing.answered }
     @calls.push(Dialed { start: minute, end, caller: holder, called })
     minute = end
     if not called.is_unreachable {
-      @hear(called, minute)
+      answered.push("Only if {called.name} ({label.trim_suffix(".")})")
+      @hear(called, minute, handed)
     } else if if_no_answer == " Only if no answer, call:" {
-      minute = @go_down(holder, instructions, label, minute)
+      minute = @go_down(holder, card, card.labels(label), minute)
     } else if if_no_answer == " If no answer, tell the coordinator." {
-      @reported.push(called)
+      @reported.push(who)
     } else {
       expect if_no_answer == ""
     }
@@ -241,8 +361,23 @@ fn Drill.go_down(
 
 fn drill(cards: [Printed], staff: [Person], timing: Timing) -> Drill {
   var acted = Drill { cards: copy cards, staff: copy staff, timing }
-  if staff.first() is some(head) and not head.is_unreachable { acted.hear(head, 0) }
+  head = staff.first() else return acted
+  if not head.is_unreachable {
+    acted.hear(head, 0, [])
+  } else if cards.find_where(card => card.as_deputy?.contains("news comes to you") == true)
+      is some(at) {
+    if has_digits(staff[at]) and not staff[at].is_unreachable { acted.hear(staff[at], 0, none) }
+  }
+
   acted
+}
+
+// Whether the row `holder` has the number of the row `at`.
+fn may_know(rows: [Row], holder: Size, at: Size) -> Bool {
+  owner = rows[at].parent else return false
+  owner == holder
+    or rows[at].person.is_deputy
+    or rows[owner].person.list_holders.has(rows[holder].person.id)
 }
 
 fn check_printed(plan: Plan) {
@@ -252,7 +387,7 @@ fn check_printed(plan: Plan) {
   expect cards.map(card => card.holder) == staff.map(person => name_and_number(person))
 
   today = drill(cards, staff, plan.timing)
-  expect today.calls == rows.filter_map(row => {
+  expect today.calls.sorted_by(call => staff.find(call.called) else 0) == rows.filter_map(row => {
     :called(call) = row.outcome else return none
     Dialed {
       start: call.start,
@@ -262,10 +397,29 @@ fn check_printed(plan: Plan) {
     }
   })
 
-  // No call is dropped in silence: the coordinator is told of that person, or of their caller.
-  for row in rows {
-    if row.outcome is :blocked(_, _) and row.parent is some(owner) {
-      expect today.reported.has(row.person) or today.reported.has(staff[owner])
+  // No call is dropped in silence: the coordinator is told of that person, or of their caller. A
+  // head's deputy with no number is blocked too, though that's nobody's call.
+  for at, row in rows {
+    if row.outcome is :blocked(caller, _) and row.parent is some(owner) {
+      who = if may_know(rows, caller, at) { told_apart(row.person) } else { row.person.name }
+      expect today.reported.has(who)
+        or today.reported.has(told_apart(staff[owner]))
+        or staff[caller].is_unreachable
+    }
+  }
+
+  // A card gives no number that its holder lacks, and says whom they stand in for.
+  for holder, card in cards {
+    calls = card.instructions.values().join(" ")
+    for at, person in staff {
+      expect not calls.contains("tel {person.phone}")
+        or not has_digits(person)
+        or may_know(rows, holder, at)
+    }
+
+    expect (card.as_deputy is not none) == staff[holder].is_deputy
+    if card.as_deputy is some(text) and rows[holder].parent is some(owner) {
+      expect text.starts_with("AS DEPUTY You stand in for {staff[owner].name}")
     }
   }
 
@@ -294,16 +448,30 @@ test "following the printed cards gives the calls that the screen shows" (
   timing: Timing,
 ) {
   set_time_limit(120s)
-  var plan = drawn_plan(draws, timing)
+  var plan = if each(false, true) {
+    drawn_with_deputies(draws, timing)
+  } else {
+    drawn_plan(draws, timing)
+  }
+
   if edit plan.head is some(head) { lengthen_names(edit head) }
   check_printed(plan)
 }
 
 test "they do so when everyone with a number has the same name" (draws: List<Draw>) {
   set_time_limit(120s)
-  var plan = drawn_plan(draws)
+  var plan = if each(false, true) { drawn_with_deputies(draws) } else { drawn_plan(draws) }
   if edit plan.head is some(head) { make_namesakes(edit head, "Mohammad Ali") }
   check_printed(plan)
+}
+
+test "they do so in deep trees, where one deputy hands calls to another" {
+  set_time_limit(120s)
+  for seed in 0..300 {
+    var plan = deep_plan(seed)
+    if seed % 2 == 0 and edit plan.head is some(head) { make_namesakes(edit head, "Mohammad Ali") }
+    check_printed(plan)
+  }
 }
 
 test "they do so in one office, whoever is away" {

@@ -256,7 +256,7 @@ fn check_screen(plan: Plan) {
   screen = render(edit session, edit app)
   lines = screen.lines()
   top = lines.find_where(line => line.contains("P0.")) else panic("the head isn't shown")
-  margin = lines[top].cut('P').0.char_count()
+  margin = lines[top].cut('P').0.replace("✗ ", "").char_count()
   for at, row in cascade.rows {
     person = row.person
     (indent, some(rest)) = lines[top + at].cut_text(person.name) else panic("no {person.name}")
