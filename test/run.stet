@@ -66,6 +66,12 @@ fn small_office() {
   ])
   play([("\x1b[Bx", "Not reached (1): Tom"), ("p", "Wrote 4 cards")])
   check_cards(4)
+
+  play([("\x1b[B\x1b[Bs", "Deputy for Tom.")])
+  play([("p", "★ Maria")])
+  if not io.read_text("pocket-cards.txt").contains("You stand in for Tom.") {
+    panic("Maria's card isn't a deputy's")
+  }
 }
 
 // Only the built program is held to the limits in package.stet, so this tree is outside its working
@@ -88,18 +94,26 @@ fn spare_copies() {
 
 const large_size = 5000
 
-// Everyone calls the next `width` people who haven't a caller yet.
-fn large_office(width: Int, minutes: Int) {
+// Everyone calls the next `width` people who haven't a caller yet. With deputies, the last on each
+// full list is one.
+fn save_large_office(width: Int, has_deputies: Bool) {
   staff = List.filled_by(large_size, id => {
     caller = if id == 0 { "null" } else { "{(id - 1) / width}" }
-    holders = if id == 0 { "" } else { caller }
-    "\{\"id\":{id},\"name\":\"P{id}\",\"phone\":\"555 {id}\",\"languages\":[\"Arabic\"],\"caller\":{caller},\"list_holders\":[{holders}]}"
+    var holders = List<Text>()
+    if id > 0 { holders.push(caller) }
+    if has_deputies and (id + 1) * width < large_size { holders.push("{(id + 1) * width}") }
+    is_deputy = has_deputies and id > 0 and id % width == 0
+    "\{\"id\":{id},\"name\":\"P{id}\",\"phone\":\"555 {id}\",\"languages\":[\"Arabic\"],\"caller\":{caller},\"list_holders\":[{holders.join(",")}],\"is_deputy\":{is_deputy}}"
   })
 
   io.save(
     "tree.json",
     "\{\"call_minutes\":3,\"no_answer_minutes\":1,\"people\":[{staff.join(",")}]}",
   )
+}
+
+fn large_office(width: Int, minutes: Int) {
+  save_large_office(width, false)
   play([
     ("o", "takes {minutes} min"),
     ("\x1b[Fx", "Not reached (1)"),
@@ -109,9 +123,22 @@ fn large_office(width: Int, minutes: Int) {
   check_cards(large_size)
 }
 
+// The head is away, and then their first call is too.
+fn large_office_with_deputies(width: Int) {
+  save_large_office(width, true)
+  play([
+    ("x", "{large_size - 1} of {large_size} hear"),
+    ("\x1b[Bx", "{large_size - 2} of {large_size} hear"),
+    ("p", "Wrote {large_size.with_commas()} cards"),
+  ])
+  check_cards(large_size)
+}
+
 fn main() {
   small_office()
   spare_copies()
   large_office(1, 3 * (large_size - 1))
   large_office(large_size, 3 * (large_size - 1))
+  large_office_with_deputies(2)
+  large_office_with_deputies(large_size - 1)
 }
