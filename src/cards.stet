@@ -134,13 +134,26 @@ pub fn make(take plan: Plan) -> List<Card> {
   var cards = List<Card>(), handed = Set<Id>()
   var stand_ins = List<List<Step>?>.filled(outline.entries.size, none)
   for at, entry in outline.entries {
+    invariant cards.size == at and stand_ins.size == outline.entries.size
+    invariant every row, card in cards {
+      card.row == cascade.rows[row]
+        and card.caller == card.row.parent.map(owner => cascade.rows[owner].person)
+        and covers_list(card.steps, row, outline.entries[row].calls, false, outline)
+        and covers_stand_in(card.stand_in, row, outline)
+    }
+
+    invariant every row in at..stand_ins.size {
+      if outline.entries[row].parent is some(owner) and owner < at {
+        covers_stand_in(stand_ins[row], row, outline)
+      } else {
+        stand_ins[row] is none
+      }
+    }
+
     // Only those above this row, and their deputies, can miss a call to it. So `handed` already has
     // all that any card says to hand to its deputy.
     if entry.deputy is some(deputy) {
-      list = entry.calls
-        .filter(below => below != deputy)
-        .filter(below => at == 0 or handed.has(outline.entries[below].person.id))
-      steps = steps_for(deputy, list, false, outline)
+      steps = stand_in_steps(deputy, at, handed, outline)
       note_handed(steps, edit handed)
       stand_ins[deputy] = steps
     }
@@ -156,6 +169,29 @@ pub fn make(take plan: Plan) -> List<Card> {
   }
 
   cards
+}
+
+// The calls on the list of the row `owner` that its deputy may be asked to make.
+fn stand_in_steps(deputy: Size, owner: Size, handed: Set<Id>, outline: Outline) -> List<Step> {
+  proved require outline.entries.get(owner)?.deputy == deputy
+  claim covers_stand_in(result, deputy, outline)
+
+  var list = others_than_deputy(outline.entries[owner])
+  if owner != 0 { list.retain(at => handed.has(outline.entries[at].person.id)) }
+  steps = steps_for(deputy, list, false, outline)
+  prove every at in list { others(outline.entries[owner]).has(at) }
+  prove every place, step in steps {
+    others(outline.entries[owner]).has(list[place])
+      and covers_call(step, deputy, list[place], false, outline)
+  }
+
+  steps
+}
+
+fn others_than_deputy(entry: Entry) -> List<Size> {
+  claim result == others(entry)
+
+  entry.calls.filter(at => at != entry.deputy)
 }
 
 fn note_handed(steps: [Step], edit handed: Set<Id>) {
@@ -186,7 +222,7 @@ fn steps_for(holder: Size, list: [Size], is_inherited: Bool, outline: Outline) -
         or entry.calls.is_empty() {
       :carry_on
     } else if entry.deputy is some(deputy) {
-      inherited = [deputy] + entry.calls.filter(below => below != deputy)
+      inherited = [deputy] + others_than_deputy(entry)
       :take_over(steps_for(holder, inherited, true, outline))
     } else if person.list_holders.has(caller.id) {
       :take_over(steps_for(holder, entry.calls, true, outline))

@@ -3,7 +3,9 @@
 import ./handover { is_handed_over, knows_number }
 import ./outline { Outline }
 import ./people { can_call, can_talk, Person }
-import ./tree { Plan, Timing, all_answer, everyone, parents, rounds }
+import ./tree { Plan, Timing, all_answer, calls_made, everyone, list_rounds, parents, rounds }
+
+part proofs/cascade
 
 // `caller` is a row of the cascade.
 pub data Call { caller: Size, start: Int, end: Int }
@@ -92,7 +94,7 @@ pub type Cascade {
   }
 
   // Each call falls to the right person, and is made unless something stands in its way.
-  claim every at in @turns { is_handled(@outline, @rows, at) }
+  claim every at in @turns { is_handled(@outline, @rows, at, @rows[at].outcome) }
 
   // Nobody hears after the finish, and somebody hears right then.
   claim every row in @rows {
@@ -129,27 +131,26 @@ spec fn comes_free(rows: [Row], caller: Int, minute: Int) -> Bool {
   }
 }
 
-spec fn is_handled(outline: Outline, rows: [Row], at: Int) -> Bool {
-  row = rows.get(at) else return false
-  owner = row.parent else return row.outcome is :first
+spec fn is_handled(outline: Outline, rows: [Row], at: Int, outcome: Outcome) -> Bool {
+  entry = outline.entries.get(at) else return false
+  owner = entry.parent else return outcome is :first
   above = rows.get(owner) else return false
   deputy = outline.entries.get(owner)?.deputy
   match above.outcome {
-    :first | :called(_) if not above.person.is_unreachable =>
-      falls_to(outline, at, row.outcome, owner)
-    :first if owner == 0 and deputy == at => if row.person.has_number() {
-      row.outcome is :first
+    :first | :called(_) if not above.person.is_unreachable => falls_to(outline, at, outcome, owner)
+    :first if owner == 0 and deputy == at => if entry.person.has_number() {
+      outcome is :first
     } else {
-      row.outcome is :blocked(0, :no_number)
+      outcome is :blocked(0, :no_number)
     }
     :first if owner == 0 and deputy is some(stand_in) and would_answer(outline, stand_in) =>
-      falls_to(outline, at, row.outcome, stand_in)
+      falls_to(outline, at, outcome, stand_in)
     :called(call)
       if deputy is some(stand_in)
         and would_answer(outline, stand_in)
-        and is_handed_over(outline, call.caller, at) => falls_to(outline, at, row.outcome, stand_in)
-    :called(call) => falls_to(outline, at, row.outcome, call.caller)
-    else => row.outcome is :cut_off
+        and is_handed_over(outline, call.caller, at) => falls_to(outline, at, outcome, stand_in)
+    :called(call) => falls_to(outline, at, outcome, call.caller)
+    else => outcome is :cut_off
   }
 }
 
@@ -227,6 +228,9 @@ pub fn Cascade.new(plan: Plan) -> Cascade {
   if plan.head is not none {
     cascade.take_turn(0)
     cascade.go_down(0)
+    prove every at in 0..cascade.rows.size { cascade.turns.has(at) } by {
+      all_have_turns(cascade.outline, cascade.turns, at)
+    }
   }
 
   cascade
@@ -248,6 +252,12 @@ pub fn Cascade.last_call_end(self) -> Int { @free_at.max() else 0 }
 // Gives a turn to everyone below the row `owner`. Going down each branch before the next puts
 // inherited calls straight after the missed call that led to them.
 fn Cascade.go_down(edit self, owner: Size) {
+  proved require @turns.has(owner)
+  proved require every at in @outline.entries[owner].calls { not @turns.has(at) }
+  claim extends(old self, self) and @turns == old @turns + turns_below(@outline, owner)
+  claim spreads(@outline, old @turns, @turns, @outline.entries[owner].calls, none)
+  claim adds_time(old self, self, owner, rounds(@outline.entries[owner].branch))
+
   if @rows[owner].person.is_unreachable and @outline.entries[owner].deputy is some(deputy) {
     @take_turn(deputy)
     if @rows[deputy].person.is_unreachable {
@@ -265,17 +275,75 @@ fn Cascade.go_down(edit self, owner: Size) {
 
 // Goes along the list of the row `owner`, skipping a deputy who has had their turn.
 fn Cascade.go_along(edit self, owner: Size, skipped: Size?) {
-  for at in copy @outline.entries[owner].calls {
+  proved require @turns.has(owner)
+  proved require skipped
+    == if @rows[owner].person.is_unreachable { @outline.entries[owner].deputy } else { none }
+  proved require every at in @outline.entries[owner].calls { @turns.has(at) == (at == skipped) }
+  spec entry = (old @outline).entries[owner]
+  claim extends(old self, self)
+  claim @turns == old @turns + list_turns(@outline, owner, entry.calls.size, skipped)
+  claim spreads(@outline, old @turns, @turns, entry.calls, skipped)
+  claim adds_time(old self, self, owner, rounds(entry.branch))
+
+  for done, at in copy @outline.entries[owner].calls {
+    invariant extends(old self, self)
+    invariant @turns == old @turns + list_turns(@outline, owner, done, skipped)
+    invariant spreads(@outline, old @turns, @turns, entry.calls[..done], skipped)
+    invariant adds_time(
+      old self,
+      self,
+      owner,
+      list_rounds(entry.person, entry.branch.calls[..done]),
+    )
+    invariant if is_plain(old self, owner) and (old @rows)[owner].heard_at() is some(heard) {
+      @free_at[owner]
+        == heard + @timing.answered * calls_made(entry.person, entry.branch.calls[..done])
+    }
+
     if at == skipped { continue }
+    spec below = entry.branch.calls[done]
+    spec made = calls_made(entry.person, entry.branch.calls[..done])
+    spec so_far = list_rounds(entry.person, entry.branch.calls[..done])
+    prove not @turns.has(at)
     @take_turn(at)
+    prove if is_plain(old self, owner) {
+      is_plain(self, at)
+        and if (old @rows)[owner].heard_at() is some(heard)
+            and can_call(entry.person, below.person) {
+              @rows[at].outcome is :called(call)
+                and call.caller == owner
+                and call.end == heard + @timing.answered * (made + 1)
+                and @rows[at].heard_at() == call.end
+            } else {
+              @rows[at].outcome is :blocked(_, _) | :cut_off
+            }
+    }
+
     @go_down(at)
+    proof scaled_max(@timing.answered, so_far, made + 1, rounds(below))
   }
 }
 
 fn Cascade.take_turn(edit self, at: Size) {
   // Nobody has two turns, so nobody is called twice.
   proved require at < @rows.size and not @turns.has(at)
-  proved require if @rows[at].parent is some(owner) { @turns.has(owner) }
+  proved require if @rows[at].parent is some(owner) { is_ready(self, owner, at) }
+  claim extends(old self, self) and @turns == old @turns + [at]
+  claim if @rows[at].heard_at() is some(minute) {
+    @finish == max(old @finish, minute) and @free_at[at] == minute
+  } else {
+    @finish == old @finish
+  }
+
+  claim if @rows[at].outcome is :called(call) { call.start == (old @free_at)[call.caller] }
+  claim every row in old @turns {
+    @free_at[row]
+      == if @rows[at].outcome is :called(call) and call.caller == row {
+        call.end
+      } else {
+        (old @free_at)[row]
+      }
+  }
 
   outcome: Outcome = if @rows[at].parent is some(owner) { @next_call(owner, at) } else { :first }
 
@@ -290,6 +358,13 @@ fn Cascade.take_turn(edit self, at: Size) {
 
 // What happens when the turn comes for the row `at`, which is on the list of the row `owner`.
 fn Cascade.next_call(self, owner: Size, at: Size) -> Outcome {
+  proved require at < @rows.size
+    and @rows[at].parent == owner
+    and not @turns.has(at)
+    and is_ready(self, owner, at)
+  claim is_handled(@outline, @rows, at, result)
+  claim if result is :called(call) { is_possible(@outline, @rows, at, call) }
+
   person = @rows[at].person
   if owner == 0 and @rows[owner].person.is_unreachable and @outline.entries[owner].deputy == at {
     return if person.has_number() { :first } else { :blocked(owner, :no_number) }
