@@ -1,11 +1,14 @@
 // Works out when each person hears the news, or why they don't. Times are minutes after the head of
 // the tree has it.
-import ./handover { is_handed_over, knows_number }
+import ./handover { is_able, is_as_able, is_handed_over, knows_number }
 import ./outline { Outline }
 import ./people { can_call, can_talk, Person }
-import ./tree { Plan, Timing, all_answer, calls_made, everyone, list_rounds, parents, rounds }
+import ./tree {
+  Branch, Plan, Timing, without_deputies, list_parents, all_answer, calls_made, everyone,
+  list_rounds, parents, rounds,
+}
 
-part proofs/cascade
+part proofs/cascade, proofs/deputies
 
 // `caller` is a row of the cascade.
 pub data Call { caller: Size, start: Int, end: Int }
@@ -234,6 +237,35 @@ pub fn Cascade.new(plan: Plan) -> Cascade {
   }
 
   cascade
+}
+
+// Whoever is unreachable, everyone who would hear if there were no deputies still hears.
+pub proof fn deputies_strand_nobody(head: Branch, timing: Timing) {
+  claim if Cascade.new(Plan { head, timing }) returns ours
+      and Cascade.new(Plan { head: without_deputies(head), timing }) returns plain {
+    ours.rows.size == plain.rows.size and every at, row in plain.rows {
+      row.heard_at() is none or ours.rows[at].heard_at() is not none
+    }
+  }
+
+  same_outline(head, 0, none)
+  if Cascade.new(Plan { head, timing }) returns ours
+      and Cascade.new(Plan { head: without_deputies(head), timing }) returns plain {
+    prove ours.rows.size == everyone(head).size and plain.rows.size == ours.rows.size
+    prove every at in 0..ours.rows.size {
+      ours.rows[at].person == everyone(head)[at]
+        and plain.rows[at].person == everyone(without_deputies(head))[at]
+    }
+
+    prove every at in 0..ours.rows.size {
+      parent_rows(ours.rows)[at] == parent_rows(plain.rows)[at]
+    }
+
+    prove is_comparable(ours, plain)
+    prove every at in 0..plain.rows.size { keeps_up(ours, plain, at) } by {
+      always_keeps_up(ours, plain, at)
+    }
+  }
 }
 
 // The rows of everyone who doesn't hear.

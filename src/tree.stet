@@ -46,6 +46,14 @@ pub spec fn without_marks(plan: Plan) -> Plan {
   Plan { ..plan, head: if plan.head is some(head) { unmarked(head) } else { none } }
 }
 
+// The same branch, with the same phone lists but no deputies.
+pub spec fn without_deputies(branch: Branch) -> Branch {
+  Branch {
+    person: Person { ..branch.person, is_deputy: false },
+    calls: branch.calls.map(below => without_deputies(below)),
+  }
+}
+
 // How long a branch takes when everyone answers, in calls, from when its top person hears.
 pub spec fn rounds(branch: Branch) -> Int {
   claim result >= 0
