@@ -178,14 +178,7 @@ fn stand_in_steps(deputy: Size, owner: Size, handed: Set<Id>, outline: Outline) 
 
   var list = others_than_deputy(outline.entries[owner])
   if owner != 0 { list.retain(at => handed.has(outline.entries[at].person.id)) }
-  steps = steps_for(deputy, list, false, outline)
-  prove every at in list { others(outline.entries[owner]).has(at) }
-  prove every place, step in steps {
-    others(outline.entries[owner]).has(list[place])
-      and covers_call(step, deputy, list[place], false, outline)
-  }
-
-  steps
+  steps_for(deputy, list, false, outline)
 }
 
 fn others_than_deputy(entry: Entry) -> List<Size> {

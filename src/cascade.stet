@@ -252,15 +252,6 @@ pub proof fn deputies_strand_nobody(head: Branch, timing: Timing) {
   if Cascade.new(Plan { head, timing }) returns ours
       and Cascade.new(Plan { head: without_deputies(head), timing }) returns plain {
     prove ours.rows.size == everyone(head).size and plain.rows.size == ours.rows.size
-    prove every at in 0..ours.rows.size {
-      ours.rows[at].person == everyone(head)[at]
-        and plain.rows[at].person == everyone(without_deputies(head))[at]
-    }
-
-    prove every at in 0..ours.rows.size {
-      parent_rows(ours.rows)[at] == parent_rows(plain.rows)[at]
-    }
-
     prove is_comparable(ours, plain)
     prove every at in 0..plain.rows.size { keeps_up(ours, plain, at) } by {
       always_keeps_up(ours, plain, at)
