@@ -1,9 +1,9 @@
 # Field Office Phone Tree
 
 A full-screen terminal program for planning who phones whom with urgent news. It works out when
-each person hears, allowing for call order, shared languages, blank numbers, phone lists and people
-who don't answer. It names anyone who isn't reached, finds the fastest call order, and makes a pocket
-card for everyone.
+each person hears, allowing for call order, shared languages, blank numbers, phone lists, people
+who don't answer and their deputies. It names anyone who isn't reached, finds the fastest call order,
+and makes a pocket card for everyone.
 
     stet build
     cp examples/amman.json office.json
@@ -28,6 +28,7 @@ Open it like any other tree, and delete it when you no longer need it.
 | `h` | Put them at the top, as the one who has the news first |
 | `[` `]` | Call them earlier or later |
 | `l` | Note who has their phone list, which is needed to take over their calls |
+| `s` | Make them their caller's deputy, which gives them that phone list, or end that |
 | `t` | Set how long answered and missed calls take |
 | `o` | Order every list for the earliest finish when everyone answers |
 | `x`, `r` | Mark or unmark them as unreachable, or clear every mark |
@@ -35,6 +36,11 @@ Open it like any other tree, and delete it when you no longer need it.
 | `c` | Show their pocket card |
 | `p` | Write all the cards to pocket-cards.txt, or to the file given with `--cards OUT` |
 | `u`, `q` | Undo, or quit |
+
+A deputy, marked `★`, is called next when their caller doesn't answer, and is handed the calls that
+they can take. If the head is unreachable, the head's deputy has the news first. The cards say what
+to hand over, and a deputy's card has those calls under "AS DEPUTY". In the file, a deputy has
+`"is_deputy": true`.
 
 In the timeline, `■` is the call that a person gets (yellow if it was inherited), `×` is a missed
 one, and `─` is the time they spend calling others. The cards are plain text with lines to cut
@@ -50,31 +56,41 @@ languages, or `["Kurdish (Sorani)"]` for one.
 The proofs are about work that finishes. They don't show that the program never crashes.
 
 **The times,** for every tree, whoever is marked unreachable:
-- Everyone is timed, on the list that the plan puts them on and in its order.
-- Nobody makes two calls at once, or calls before they've heard.
+- Everyone is timed, on the list that the plan puts them on and in its order, except that a missing
+  person's deputy comes first. Inherited calls come straight after the missed call, and a deputy
+  makes those that they're handed before their own.
+- Nobody makes two calls at once, or calls before they've heard. Nobody is called twice.
 - A call takes the time that was set for an answered or a missed one. It starts as soon as the
   caller has heard and has ended their call before it.
 - Every caller shares a language with the person called, and has the phone list for any call that
-  they inherit. Nobody whose number is blank is called.
+  they inherit, apart from one to that list's deputy. Nobody whose number is blank is called.
 - The calls on a person's list fall to them if they hear, and to whoever called them if they don't
-  answer. Each is made unless a language, a number or a phone list is missing, and the first of
-  those that's missing is the reason.
+  answer. But if their deputy answers, each call falls to the deputy exactly if the deputy can make
+  it, and all that the caller could inherit through it. Each is made unless a language, a number or
+  a phone list is missing, and the first of those that's missing is the reason.
+- If the head is unreachable, a deputy who has a number and isn't unreachable has the news at minute
+  0, and the head's other calls fall to them. Otherwise nobody hears.
+- Everyone who would hear with the same phone lists and no deputies still hears.
 - Someone is on the list of those not reached exactly if they're unreachable or nobody calls them.
   The finish is when the last person hears.
 - The times that the screen draws from are always those of the current plan.
 
-**Automatic ordering** changes nothing but the order of the lists. When everyone answers, no other
+**Automatic ordering** changes nothing but the order of the lists, so no deputy either. When everyone answers, no other
 order of the same tree finishes sooner, whoever was marked when it ran.
 
 **The cards.** Everyone has one, with their caller and the minute that they hear when everyone
 answers. It has their whole list in order, with a shared language for each call that has one. It
-goes on to the list of someone they'd call only if that person has a number and they have that phone
-list, and then has all of it. These proofs stop before the card is put into words, so it's only
-tested that a card says "no number" in place of a call.
+goes on to the list of someone they'd call only if that person has a number, and they have that phone
+list or it has a deputy. It then has all of it, with the deputy first, and picks the calls to hand
+over by the same rule as the times. The head's deputy's card has the rest of the head's list, and any
+other deputy's has extra calls only from their caller's. Which of those it has is only tested. These
+proofs stop before the card is put into words, so it's also only tested that a card says "no number"
+in place of a call, and gives no number that its holder lacks.
 
 **Edits.** Adding, moving or reordering people loses and repeats nobody, and changes nobody's name,
 number, languages or mark. Removing someone does none of that to anyone else. Clearing the marks
-changes only the marks. The other proofs of edits say nothing about who has a phone list.
+changes only the marks. The other proofs of edits say nothing about who has a phone list, or
+who is a deputy.
 
 **Saving.**
 - Each change to the plan, including an undo, raises its revision. A save is tried whenever the
@@ -89,16 +105,18 @@ changes only the marks. The other proofs of edits say nothing about who has a ph
 
 ## What's checked as it runs
 A file or a form is refused if someone has no name or no language, or a time isn't from 1 to 999.
-A file is also refused if it isn't one tree, in which everyone has their own id, or if a language
-has a comma.
+A file is also refused if it isn't one tree, in which everyone has their own id, if a language
+has a comma, or if the head is a deputy or a list has two.
 
 ## What's only tested
 - Which language names count as the same, and which names and numbers count as blank.
 - The printed cards. A test reads the sheet and acts it out, and compares the calls and the
   promised minutes with the cascade's.
 - Where an edit puts people, when it's refused and who is given a phone list, along with correcting
-  details, marking someone and choosing a newcomer's id. These are compared with a model. Another test
-  checks that only a new caller gains a phone list, unless the coordinator notes it.
+  details, marking someone, choosing a newcomer's id and who is or stops being a deputy. These are
+  compared with a model. Another test checks that only a new caller or a new deputy gains a phone
+  list, unless the coordinator notes it.
+- That deputies change no time when everyone answers.
 - That undo goes back through each earlier plan.
 - That the file reads back as the plan on the screen, including with a failing disk and with several
   runs at once. If the screen's code crashes just after a save, that key is undone on the screen
