@@ -1,7 +1,9 @@
 # Notes
 
 ## Open questions
-None.
+- A deputy can be handed calls from a list that the caller lacks. The caller's card may no longer
+  name those people, but rule 6 needs it to hand them over. So it says "If they answer, ask them to
+  make all the D steps on their card.", which are exactly those calls. Is that wording right?
 
 ## Rules that must always hold
 1. Nobody makes two calls at once, or calls anyone before they've heard the news themselves.
@@ -23,6 +25,8 @@ None.
 10. Whoever is unreachable, everyone who would hear if there were no deputies still hears.
 11. Nobody is called twice.
 12. Deputies change no time when everyone answers. A list has at most one, and the head isn't one.
+13. A card never gives a number that its holder lacks, apart from a deputy's and their own caller's.
+14. What's left off cards for want of a phone list changes no card in a tree that has no deputies.
 
 ## Other rules
 - Omar's phone list is the numbers of the people Omar calls. Someone who inherits Omar's calls can
@@ -60,7 +64,7 @@ None.
   opened.
 - Two people may have the same name. So the phone list dialog, and a card's "no shared language"
   line, give each person's number after their name, if they have one. So does a card's list of
-  calls to hand over. But a card never gives a number that its holder lacks.
+  calls to hand over.
 - A number may be blank, but then that person isn't called, and their caller's card says to tell the
   coordinator. The person at the top needs no number. A card leaves a gap for its holder's blank
   number, and for that of the person who'll call them.
@@ -74,10 +78,15 @@ None.
 - If the person at the top is removed, their deputy takes over, or else their first call, and makes
   their other calls first. If someone else is put at the top, the old head becomes their first call.
 - The cards ignore the marks. A card has the numbers for inherited calls only if its holder has
-  that phone list, apart from a deputy's. If the holder lacks a list that has a deputy on it, the
-  card gives the others on it by name alone.
+  that phone list, apart from a deputy's.
+- If the holder lacks a list that has a deputy on it, that part of the card names only the deputy,
+  even one who can't be called. After the deputy's step and all that's under it comes "For any calls
+  left on Omar Khalil's list, tell the coordinator.", unless the deputy is alone on the list. If
+  there's nothing to hand that deputy, their step says so, as it does on any other list.
 - A deputy's card gives just the calls that some card says to hand them, numbered D1, D2 and so on.
-  The head's deputy's card gives the head's whole list.
+  That includes calls that a card hands over without naming them.
+- The head's deputy's card gives the head's whole list. If they lack that phone list and the head has
+  other calls, it has no D steps, and says to tell the coordinator that they don't have the list.
 - A file counts as a sheet of cards if it begins with the line to cut along and then "PHONE TREE".
   The cards aren't written to a folder, a pipe or a device, nor ever under the open tree's name.
 - Marks are saved with the tree. Undo goes back as far as the start of the run.
