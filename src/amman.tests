@@ -1,4 +1,6 @@
 // What the coordinator sees in the example office, on the screen and on the cards.
+import codec
+import sha256
 import ./app { App }
 import ./cards
 import ./cascade { Row }
@@ -257,6 +259,19 @@ test "the head's deputy has the head's list, and only a deputy's number from a l
   expect omar.contains("D3. Layla Mansour, tel 06 555 0110")
   expect omar.contains("D3.1. Their deputy, Yousef Darwish, tel 06 555 0112")
   expect omar.contains("skip them yourself: - Nour Saleh If") and not omar.contains("06 555 0111")
+}
+
+// The SHA-256 of the file that `p` would write after these keys.
+fn sheet_digest(keys: Str) -> Text {
+  plan = after_typing(amman(), [keys]).0.plan.value
+  codec.hex(sha256.sha256(cards.sheet(cards.make(plan))))
+}
+
+// These are the digests of files from the last version that left nobody off a card.
+test "the cards stay as they were with no deputy, or with one who is alone on their list" {
+  expect sheet_digest("") == "8af2b74a18b485a8ff6e459910d171a2a0ce093bef5202e9693477843b9e459d"
+  expect sheet_digest(on("Idriss", "s"))
+    == "43321f25483165d5ef77084440701915ebe79b293b90d74bc9f81d6bafc1e20c"
 }
 
 // The first names of the deputies, from the top down.
