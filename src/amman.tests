@@ -258,7 +258,81 @@ test "the head's deputy has the head's list, and only a deputy's number from a l
     and omar.contains("D2. Tom Okello, tel 06 555 0107")
   expect omar.contains("D3. Layla Mansour, tel 06 555 0110")
   expect omar.contains("D3.1. Their deputy, Yousef Darwish, tel 06 555 0112")
-  expect omar.contains("skip them yourself: - Nour Saleh If") and not omar.contains("06 555 0111")
+  expect omar.contains("If they answer, ask them to make all the D steps on their card.")
+  expect not omar.contains("Nour") and not omar.contains("06 555 0111")
+}
+
+fn cards_after(keys: [Str]) -> List<Text> { card_texts(after_typing(amman(), keys).0.plan.value) }
+
+fn calls_left(name: Str) -> Text { "For any calls left on {name}'s list, tell the coordinator." }
+
+test "a card names only the deputy from a list that its holder lacks" {
+  keys = on("Samir", "s") + note_list("Omar", "Rania")
+  rania = cards_after([keys])[0]
+  expect rania.contains(
+    [
+      "2.1. Their deputy, Samir Qasem, tel 06 555 0106 (Arabic) If they answer, hand over no calls.",
+      "For any calls left on Omar Khalil's list, tell the coordinator. 3. Tom Okello",
+    ].join(" ")
+  )
+  expect not rania.contains(" 2.2. ") and not rania.contains("Claire")
+  expect hears(after_typing(amman(), [keys, on("Omar", "x")]).0, "Claire") == "no phone list"
+
+  given_back = cards_after([keys, note_list("Omar", "Rania")])[0]
+  expect given_back.contains(" 2.2. Claire Dubois, tel 06 555 0104")
+  expect not given_back.contains("For any calls left")
+}
+
+test "c shows the same" {
+  keys = on("Samir", "s") + note_list("Omar", "Rania")
+  (app, screen) = after_typing(amman(), [keys, on("Rania", "c")])
+  expect app.mode is :showing_card(lines) and lines == cards.make(app.plan.value)[0].lines()
+  expect screen.contains("For any calls left on Omar Khalil's list,")
+}
+
+test "what to do if that deputy doesn't answer stays, and so does a list that's held" {
+  texts = cards_after([on("Faris", "s"), note_list("Yousef", "Rania")])
+  expect texts[0].ends_with(
+    [
+      "4.2.1. Their deputy, Faris Obeidat, tel 06 555 0114 (Arabic)",
+      "If they answer, hand over no calls. If no answer, tell the coordinator.",
+      calls_left("Yousef Darwish"),
+    ].join(" ")
+  )
+  expect not texts[0].contains("Dilan")
+  expect texts[9].contains(" 2.2. Dilan Hasan, tel 06 555 0113: no shared language.")
+}
+
+test "the deputy's step stays even if they can't be called" {
+  layla = cards_after([on("Dilan", "s"), note_list("Yousef", "Layla")])[9]
+  expect layla.ends_with(
+    [
+      "2.1. Their deputy, Dilan Hasan, tel 06 555 0113: no shared language. Tell the coordinator.",
+      calls_left("Yousef Darwish"),
+    ].join(" ")
+  )
+  expect not layla.contains("Faris")
+}
+
+test "where one such list leads to another, the inner one's sentence comes first" {
+  rania = cards_after([
+    on("Yousef", "s"),
+    on("Faris", "s"),
+    note_list("Layla", "Rania"),
+    note_list("Layla", "Yousef"),
+    note_list("Yousef", "Rania"),
+  ])[0]
+  expect rania.ends_with(
+    [
+      "4.1. Their deputy, Yousef Darwish, tel 06 555 0112 (Arabic)",
+      "If they answer, hand over no calls. Only if no answer, call:",
+      "4.1.1. Their deputy, Faris Obeidat, tel 06 555 0114 (Arabic)",
+      "If they answer, hand over no calls. If no answer, tell the coordinator.",
+      calls_left("Yousef Darwish"),
+      calls_left("Layla Mansour"),
+    ].join(" ")
+  )
+  expect not rania.contains("Nour") and not rania.contains("Dilan")
 }
 
 // The SHA-256 of the file that `p` would write after these keys.

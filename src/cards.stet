@@ -39,7 +39,13 @@ pub type Role =
   | deputy       // They stand in for the person who didn't answer.
   | handed_over  // That deputy makes this call, if they answer.
 
-pub type Fallback = carry_on | take_over(List<Step>) | no_phone_list
+pub type Fallback =
+  | carry_on
+  | take_over(List<Step>)
+  // The holder lacks the list, so the one step is its deputy's, and the others on it are left off.
+  // `handed` is those of them whom the deputy is asked to call.
+  | deputy_only(steps: List<Step>, handed: List<Id>)
+  | no_phone_list
 
 // The steps are for the rows in `list`, in order. `holder` is a row too.
 pub spec fn covers_list(
@@ -55,7 +61,7 @@ pub spec fn covers_list(
 }
 
 // The step is for the row `at`, and goes on to that person's list if `holder` could take it over,
-// or if it has a deputy.
+// or else to just its deputy.
 pub spec fn covers_call(
   step: Step,
   holder: Int,
@@ -65,7 +71,7 @@ pub spec fn covers_call(
 ) -> Bool {
   caller = outline.entries.get(holder)?.person else return false
   entry = outline.entries.get(at) else return false
-  can_go_on = entry.person.list_holders.has(caller.id) or entry.deputy is not none
+  holds_list = entry.person.list_holders.has(caller.id)
   entry.person == step.person
     and is_shared(step.language, caller, step.person)
     and step.has_list == knows_number(outline, holder, at)
@@ -73,9 +79,15 @@ pub spec fn covers_call(
     and (step.role is :handed_over) == (is_inherited and is_handed_over(outline, holder, at))
     and match step.if_no_answer {
       :carry_on => not can_call(caller, step.person) or not step.has_list or entry.calls.size == 0
-      :no_phone_list => not can_go_on
+      :no_phone_list => not holds_list and entry.deputy is none
+      :deputy_only(more, handed) => step.person.has_number()
+        and not holds_list
+        and others(entry).size > 0
+        and entry.deputy is some(deputy)
+        and covers_list(more, holder, [deputy], true, outline)
+        and handed == handed_from(entry, holder, outline)
       :take_over(more) => step.person.has_number()
-        and can_go_on
+        and (holds_list or (entry.deputy is not none and others(entry).size == 0))
         and covers_list(
           more,
           holder,
@@ -93,6 +105,13 @@ pub spec fn is_deputy(outline: Outline, at: Int) -> Bool {
 
 // The rows on a person's list, apart from their deputy's.
 pub spec fn others(entry: Entry) -> [Size] { entry.calls.filter(at => at != entry.deputy) }
+
+// Those on a person's list whom `holder` hands to its deputy.
+pub spec fn handed_from(entry: Entry, holder: Int, outline: Outline) -> [Id] {
+  entry.calls
+    .filter(at => is_handed_over(outline, holder, at))
+    .map(at => outline.entries[at].person.id)
+}
 
 // The head's deputy has the head's whole list. Any other has calls from their caller's.
 pub spec fn covers_stand_in(stand_in: List<Step>?, holder: Int, outline: Outline) -> Bool {
@@ -190,7 +209,14 @@ fn others_than_deputy(entry: Entry) -> List<Size> {
 fn note_handed(steps: [Step], edit handed: Set<Id>) {
   for step in steps {
     if step.role is :handed_over { handed.add(step.person.id) }
-    if step.if_no_answer is :take_over(more) { note_handed(more, edit handed) }
+    match step.if_no_answer {
+      :take_over(more) => note_handed(more, edit handed)
+      :deputy_only(more, left_off) => {
+        handed.extend(left_off)
+        note_handed(more, edit handed)
+      }
+      :carry_on | :no_phone_list => {}
+    }
   }
 }
 
@@ -215,8 +241,12 @@ fn steps_for(holder: Size, list: [Size], is_inherited: Bool, outline: Outline) -
         or entry.calls.is_empty() {
       :carry_on
     } else if entry.deputy is some(deputy) {
-      inherited = [deputy] + others_than_deputy(entry)
-      :take_over(steps_for(holder, inherited, true, outline))
+      rest = others_than_deputy(entry)
+      if rest.is_empty() or person.list_holders.has(caller.id) {
+        :take_over(steps_for(holder, [deputy] + rest, true, outline))
+      } else {
+        :deputy_only(steps_for(holder, [deputy], true, outline), handed_ids(entry, holder, outline))
+      }
     } else if person.list_holders.has(caller.id) {
       :take_over(steps_for(holder, entry.calls, true, outline))
     } else {
@@ -228,6 +258,14 @@ fn steps_for(holder: Size, list: [Size], is_inherited: Bool, outline: Outline) -
   }
 
   steps
+}
+
+fn handed_ids(entry: Entry, holder: Size, outline: Outline) -> List<Id> {
+  claim result == handed_from(entry, holder, outline)
+
+  entry.calls
+    .filter(at => handover.hands_over(outline, holder, at))
+    .map(at => outline.entries[at].person.id)
 }
 
 fn inherited_role(holder: Size, at: Size, outline: Outline) -> Role {
@@ -287,7 +325,13 @@ fn Card.incoming_call(self) -> List<Text> {
 }
 
 // An inherited call is numbered after the one that was missed, as in 2.1.
-fn add_steps(edit lines: List<Text>, steps: [Step], missed: Str = "", indent: Size = 0) {
+fn add_steps(
+  edit lines: List<Text>,
+  steps: [Step],
+  missed: Str = "",
+  indent: Size = 0,
+  hands_over_unnamed: Bool = false,
+) {
   for at, step in steps {
     number = "{missed}{at + 1}."
     label = "{" ".repeat(indent)}{number} "
@@ -310,12 +354,18 @@ fn add_steps(edit lines: List<Text>, steps: [Step], missed: Str = "", indent: Si
     }
 
     add_wrapped(edit lines, label, lead + contact(step.person) + words("({language})"))
-    if step.role is :deputy { add_handover(edit lines, under, steps) }
+    if step.role is :deputy { add_handover(edit lines, under, steps, hands_over_unnamed) }
     match step.if_no_answer {
       :carry_on => {}
       :take_over(inherited) => {
         add_wrapped(edit lines, under, words("Only if no answer, call:"))
         add_steps(edit lines, inherited, number, indent + 3)
+      }
+      :deputy_only(inherited, handed) => {
+        add_wrapped(edit lines, under, words("Only if no answer, call:"))
+        add_steps(edit lines, inherited, number, indent + 3, not handed.is_empty())
+        left = "For any calls left on {step.person.name}'s list, tell the coordinator."
+        add_wrapped(edit lines, " ".repeat(indent + 3), words(left))
       }
       :no_phone_list => add_wrapped(edit lines, under, words("If no answer, tell the coordinator."))
     }
@@ -323,7 +373,14 @@ fn add_steps(edit lines: List<Text>, steps: [Step], missed: Str = "", indent: Si
 }
 
 // What to do if the deputy, who is the first of these steps, answers.
-fn add_handover(edit lines: List<Text>, under: Str, steps: [Step]) {
+fn add_handover(edit lines: List<Text>, under: Str, steps: [Step], hands_over_unnamed: Bool) {
+  // Someone who lacks the list hands over every call on it that the deputy can make. No card hands
+  // over more, so those are just the deputy's D steps.
+  if hands_over_unnamed {
+    request = "If they answer, ask them to make all the D steps on their card."
+    return add_wrapped(edit lines, under, words(request))
+  }
+
   if not steps.any(step => step.role is :handed_over) {
     return add_wrapped(edit lines, under, words("If they answer, hand over no calls."))
   }

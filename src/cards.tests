@@ -116,6 +116,33 @@ test "that includes a call that only another deputy, later in the tree, would ha
   expect make(plan_of("{outline}\n  Hal *"))[3].lines().has("D2. Flo, tel 555 105 (Arabic)")
 }
 
+// Ann lacks Bo's list here.
+fn without_bos_list() -> Plan { plan_of(with_deputy.replace("Bo +Di", "Bo - +Di")) }
+
+test "a list that the holder lacks has only its deputy, who is handed calls without their names" {
+  expect make(without_bos_list())[0].lines()[5..].join("\n") == """
+    Then call, in this order:
+    1. Bo, tel 555 101 (Arabic)
+       Only if no answer, call:
+       1.1. Their deputy, Di, tel 555 103
+            (Arabic)
+            If they answer, ask them to make all
+            the D steps on their card.
+            If no answer, tell the coordinator.
+       For any calls left on Bo's list, tell the
+       coordinator.
+    """
+}
+
+test "those calls are still on the deputy's card" {
+  expect make(without_bos_list())[3].lines()[10..14].join("\n") == """
+    D1. Cy, tel 555 102 (Arabic)
+    D2. Flo, tel 555 105 (Arabic)
+        If no answer, tell the coordinator.
+
+    """
+}
+
 test "everyone has a card, and a page breaks only between cards" (draws: List<Draw>) {
   cards = make(if each(false, true) { drawn_with_deputies(draws) } else { drawn_plan(draws) })
   pages = sheet(cards).split('\x0c').list()
@@ -140,11 +167,13 @@ test "a page holds as many cards as fit" {
     == [5, 7, 7, 2]
 }
 
-// Adds who is called, by whom and when, as `holder` follows these steps.
+// Adds who is called, by whom and when, as `holder` follows these steps. `unnamed` is the calls
+// that they hand to a deputy, though they have no step for them.
 fn follow(
   cards: [Card],
   holder: Id,
   steps: [Step],
+  unnamed: [Id],
   away: Set<Id>,
   edit minute: Int,
   edit calls: List<(Int, Id, Id)>,
@@ -158,18 +187,21 @@ fn follow(
     if away.has(called) {
       minute += 1
       if step.if_no_answer is :take_over(more) {
-        follow(cards, holder, more, away, edit minute, edit calls)
+        follow(cards, holder, more, [], away, edit minute, edit calls)
+      } else if step.if_no_answer is :deputy_only(more, left_off) {
+        follow(cards, holder, more, left_off, away, edit minute, edit calls)
       }
     } else {
       minute += 3
       theirs = cards.first_where(card => card.row.person.id == called) else panic("no card")
       if step.role is :deputy {
         handed = steps.filter(other => other.role is :handed_over).map(other => other.person.id)
+        handed.extend(unnamed)
       }
 
       first = (theirs.stand_in else []).filter(other => handed.has(other.person.id))
       var their_minute = minute
-      follow(cards, called, first + theirs.steps, away, edit their_minute, edit calls)
+      follow(cards, called, first + theirs.steps, [], away, edit their_minute, edit calls)
     }
   }
 }
@@ -184,7 +216,7 @@ test "following the cards gives the calls that the screen shows" (draws: List<Dr
   if rows.find_where(row => row.heard_at() == 0) is some(first) {
     var minute = 0
     steps = (cards[first].stand_in else []) + cards[first].steps
-    follow(cards, rows[first].person.id, steps, away, edit minute, edit followed)
+    follow(cards, rows[first].person.id, steps, [], away, edit minute, edit followed)
   }
 
   shown = rows.filter_map(row => {
@@ -199,6 +231,7 @@ test "following the cards gives the calls that the screen shows" (draws: List<Dr
 
 // Each instruction has its label, such as "2.1." or "D1.", and its lines are joined up again.
 // `as_deputy` is what a deputy's card says before the calls that they may be handed.
+// The sentence that ends a list has the label of the missed call and then "left", as in "2.left".
 data Printed { holder: Text, incoming: Text, as_deputy: Text?, instructions: Map<Text, Text> }
 
 fn joined(lines: Str) -> Text { lines.lines().map(line => line.trim()).join(" ") }
@@ -212,6 +245,12 @@ fn read_calls(part: Str, edit instructions: Map<Text, Text>) -> Text {
       label = first
       expect not instructions.has(label)
       instructions[label] = rest else ""
+    } else if line.trim().starts_with("For any calls") {
+      // It's indented like the steps that it stands for, by three spaces for each missed call.
+      depth = (line.size - line.trim_start().size) / 3
+      label = "{label.split('.').list()[..depth].join(".")}.left"
+      expect not instructions.has(label)
+      instructions[label] = line.trim()
     } else if label.is_empty() {
       before.push(line)
     } else {
@@ -266,8 +305,14 @@ fn Printed.asked(self, handed: [Text]) -> List<Text> {
   labels
 }
 
-// The calls that an instruction says to hand over, and what it says after them.
-fn read_handover(text: Str) -> (List<Text>, Text) {
+// The calls that an instruction says to hand over, or none for all the deputy's D steps, and what
+// it says after them.
+fn read_handover(text: Str) -> (List<Text>?, Text) {
+  if text.strip_prefix(" If they answer, ask them to make all the D steps on their card.")
+      is some(rest) {
+    return (none, rest)
+  }
+
   if text.strip_prefix(" If they answer, hand over no calls.") is some(rest) { return ([], rest) }
   listed = text.strip_prefix(" If they answer, hand over these calls, and skip them yourself: - ")
     else return ([], text)
@@ -349,6 +394,7 @@ fn Drill.go_down(edit self, holder: Person, card: Printed, labels: [Text], start
       @hear(called, minute, handed)
     } else if if_no_answer == " Only if no answer, call:" {
       minute = @go_down(holder, card, card.labels(label), minute)
+      if card.instructions.has("{label}left") { @reported.push(who) }
     } else if if_no_answer == " If no answer, tell the coordinator." {
       @reported.push(who)
     } else {
@@ -378,6 +424,34 @@ fn may_know(rows: [Row], holder: Size, at: Size) -> Bool {
   owner == holder
     or rows[at].person.is_deputy
     or rows[owner].person.list_holders.has(rows[holder].person.id)
+}
+
+// Where a card goes on to a list that its holder lacks, it has just the deputy's step, which names
+// nobody to hand over. The sentence follows exactly if there's anyone else on the list.
+fn check_left_off(card: Printed, rows: [Row], holder: Size) {
+  var sentences = 0
+  for label, instruction in card.instructions {
+    if not instruction.ends_with(" Only if no answer, call:") { continue }
+    owner = rows.find_where(row => instruction.contains("{name_and_number(row.person)} ("))
+      else panic("can't read {instruction}")
+    list = rows.filter(row => row.parent == owner)
+    if rows[owner].person.list_holders.has(rows[holder].person.id) {
+      expect card.labels(label).size == list.size
+      continue
+    }
+
+    deputy = list.first_where(row => row.person.is_deputy) else panic("no deputy after {label}")
+    step = card.instructions["{label}1."]
+    expect card.labels(label).size == 1 and not step.contains(" - ")
+    expect step.starts_with("Their deputy, {told_apart(deputy.person)}")
+    if list.size > 1 {
+      sentences += 1
+      expect card.instructions["{label}left"]
+        == "For any calls left on {rows[owner].person.name}'s list, tell the coordinator."
+    }
+  }
+
+  expect card.instructions.count((label, _) => label.ends_with("left")) == sentences
 }
 
 fn check_printed(plan: Plan) {
@@ -410,6 +484,7 @@ fn check_printed(plan: Plan) {
 
   // A card gives no number that its holder lacks, and says whom they stand in for.
   for holder, card in cards {
+    check_left_off(card, rows, holder)
     calls = card.instructions.values().join(" ")
     for at, person in staff {
       expect not calls.contains("tel {person.phone}")
