@@ -335,6 +335,19 @@ test "where one such list leads to another, the inner one's sentence comes first
   expect not rania.contains("Nour") and not rania.contains("Dilan")
 }
 
+test "a head's deputy who lacks the head's list has no D steps" {
+  omar = cards_after([on("Omar", "s"), note_list("Rania", "Omar")])[2]
+  expect omar.contains(
+    [
+      "AS DEPUTY You stand in for Rania Haddad. If the news comes to you in their place,",
+      "tell the coordinator that you don't have their phone list. ",
+      "Then your own calls, in this order: 1. Claire Dubois",
+    ].join(" ")
+  )
+  expect omar.contains(" 2. Samir Qasem")
+  expect not ["Huda", "Tom", "Layla"].any(name => omar.contains(name))
+}
+
 // The SHA-256 of the file that `p` would write after these keys.
 fn sheet_digest(keys: Str) -> Text {
   plan = after_typing(amman(), [keys]).0.plan.value

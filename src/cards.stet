@@ -20,19 +20,16 @@ const cut = "- ".repeat(card_columns / 2).trim_end() + "\n"
 // Sheets that were written earlier are recognized by this, so it mustn't change.
 pub const sheet_start = "{cut}{heading}\n"
 
-// `row` is where the holder stands when everyone answers. A deputy has `stand_in`, which is the
-// calls on their caller's list that they may be asked to make.
-pub data Card { row: Row, caller: Person?, steps: List<Step>, stand_in: List<Step>? }
+// `row` is where the holder stands when everyone answers. Only a deputy has `stand_in`.
+pub data Card { row: Row, caller: Person?, steps: List<Step>, stand_in: StandIn? }
 
-// A person for the card's holder to call, in `language`, unless they share none, the number is
-// blank or the holder lacks the phone list that they need for it.
-pub data Step {
-  person: Person,
-  language: Text?,
-  has_list: Bool,
-  role: Role,
-  if_no_answer: Fallback,
-}
+pub type StandIn =
+  | calls(List<Step>)  // They may be asked to make these calls from their caller's list.
+  | no_phone_list      // There are others on that list, but they lack it.
+
+// A person for the card's holder to call, in `language`, unless they share none or the number is
+// blank. There's no step for anyone whose number is on a phone list that the holder lacks.
+pub data Step { person: Person, language: Text?, role: Role, if_no_answer: Fallback }
 
 pub type Role =
   | ordinary
@@ -74,11 +71,11 @@ pub spec fn covers_call(
   holds_list = entry.person.list_holders.has(caller.id)
   entry.person == step.person
     and is_shared(step.language, caller, step.person)
-    and step.has_list == knows_number(outline, holder, at)
+    and knows_number(outline, holder, at)
     and (step.role is :deputy) == (is_inherited and is_deputy(outline, at))
     and (step.role is :handed_over) == (is_inherited and is_handed_over(outline, holder, at))
     and match step.if_no_answer {
-      :carry_on => not can_call(caller, step.person) or not step.has_list or entry.calls.size == 0
+      :carry_on => not can_call(caller, step.person) or entry.calls.size == 0
       :no_phone_list => not holds_list and entry.deputy is none
       :deputy_only(more, handed) => step.person.has_number()
         and not holds_list
@@ -113,12 +110,17 @@ pub spec fn handed_from(entry: Entry, holder: Int, outline: Outline) -> [Id] {
     .map(at => outline.entries[at].person.id)
 }
 
-// The head's deputy has the head's whole list. Any other has calls from their caller's.
-pub spec fn covers_stand_in(stand_in: List<Step>?, holder: Int, outline: Outline) -> Bool {
-  steps = stand_in else return not is_deputy(outline, holder)
+// The head's deputy has the head's whole list. Any other has calls from their caller's. Neither has
+// any if they lack that phone list.
+pub spec fn covers_stand_in(stand_in: StandIn?, holder: Int, outline: Outline) -> Bool {
+  duty = stand_in else return not is_deputy(outline, holder)
   owner = outline.entries.get(holder)?.parent else return false
   list = others(outline.entries[owner])
+  lacks_list = list.size > 0
+    and not outline.entries[owner].person.list_holders.has(outline.entries[holder].person.id)
+  :calls(steps) = duty else return is_deputy(outline, holder) and lacks_list
   is_deputy(outline, holder)
+    and not lacks_list
     and if owner == 0 {
       covers_list(steps, holder, list, false, outline)
     } else {
@@ -151,7 +153,7 @@ pub fn make(take plan: Plan) -> List<Card> {
   cascade = Cascade(plan)
   outline = cascade.outline
   var cards = List<Card>(), handed = Set<Id>()
-  var stand_ins = List<List<Step>?>.filled(outline.entries.size, none)
+  var stand_ins = List<StandIn?>.filled(outline.entries.size, none)
   for at, entry in outline.entries {
     invariant cards.size == at and stand_ins.size == outline.entries.size
     invariant every row, card in cards {
@@ -172,9 +174,9 @@ pub fn make(take plan: Plan) -> List<Card> {
     // Only those above this row, and their deputies, can miss a call to it. So `handed` already has
     // all that any card says to hand to its deputy.
     if entry.deputy is some(deputy) {
-      steps = stand_in_steps(deputy, at, handed, outline)
-      note_handed(steps, edit handed)
-      stand_ins[deputy] = steps
+      stand_in = stand_in_for(deputy, at, handed, outline)
+      if stand_in is :calls(steps) { note_handed(steps, edit handed) }
+      stand_ins[deputy] = stand_in
     }
 
     steps = steps_for(at, entry.calls, false, outline)
@@ -191,13 +193,15 @@ pub fn make(take plan: Plan) -> List<Card> {
 }
 
 // The calls on the list of the row `owner` that its deputy may be asked to make.
-fn stand_in_steps(deputy: Size, owner: Size, handed: Set<Id>, outline: Outline) -> List<Step> {
+fn stand_in_for(deputy: Size, owner: Size, handed: Set<Id>, outline: Outline) -> StandIn {
   proved require outline.entries.get(owner)?.deputy == deputy
   claim covers_stand_in(result, deputy, outline)
 
   var list = others_than_deputy(outline.entries[owner])
+  holds_list = outline.entries[owner].person.list_holders.has(outline.entries[deputy].person.id)
+  if not holds_list and not list.is_empty() { return :no_phone_list }
   if owner != 0 { list.retain(at => handed.has(outline.entries[at].person.id)) }
-  steps_for(deputy, list, false, outline)
+  :calls(steps_for(deputy, list, false, outline))
 }
 
 fn others_than_deputy(entry: Entry) -> List<Size> {
@@ -222,6 +226,7 @@ fn note_handed(steps: [Step], edit handed: Set<Id>) {
 
 // What the row `holder` does with these rows, which are inherited if they follow a missed call.
 fn steps_for(holder: Size, list: [Size], is_inherited: Bool, outline: Outline) -> List<Step> {
+  proved require every at in list { knows_number(outline, holder, at) }
   claim covers_list(result, holder, list, is_inherited, outline)
 
   caller = outline.entries[holder].person
@@ -234,10 +239,8 @@ fn steps_for(holder: Size, list: [Size], is_inherited: Bool, outline: Outline) -
     entry = outline.entries[at]
     person = entry.person
     language = shared_language(caller, person)
-    has_list = handover.has_list(outline, holder, at)
     if_no_answer: Fallback = if language is none
         or not person.has_number()
-        or not has_list
         or entry.calls.is_empty() {
       :carry_on
     } else if entry.deputy is some(deputy) {
@@ -254,7 +257,7 @@ fn steps_for(holder: Size, list: [Size], is_inherited: Bool, outline: Outline) -
     }
 
     role: Role = if is_inherited { inherited_role(holder, at, outline) } else { :ordinary }
-    steps.push(Step { person, language, has_list, role, if_no_answer })
+    steps.push(Step { person, language, role, if_no_answer })
   }
 
   steps
@@ -288,12 +291,12 @@ pub fn Card.lines(self) -> List<Text> {
   lines.push("")
   add_wrapped(edit lines, "", @incoming_call())
   lines.push("")
-  if @stand_in is some(steps) {
+  if @stand_in is some(stand_in) {
     lines.push("AS DEPUTY")
     caller = @caller else panic("a deputy is on someone's list")
-    duty = standing_in(@row.parent == 0, not steps.is_empty())
+    duty = standing_in(@row.parent == 0, stand_in)
     add_wrapped(edit lines, "", words("You stand in for {caller.name}. {duty}"))
-    add_steps(edit lines, steps, "D")
+    if stand_in is :calls(steps) { add_steps(edit lines, steps, "D") }
     lines.push("")
   }
 
@@ -309,11 +312,12 @@ table own_calls(is_deputy: Bool, has_calls: Bool) -> Str {
   true  | false => "You have no calls of your own."
 }
 
-table standing_in(is_for_head: Bool, has_calls: Bool) -> Str {
-  true  | true  => "If the news comes to you in their place, and only when asked, make these calls first:"
-  true  | false => "If the news comes to you in their place, they have no other calls."
-  false | true  => "You may be handed some of these calls. Only when asked, make those first, in order:"
-  false | false => "There are no calls to hand you."
+table standing_in(is_for_head: Bool, stand_in: StandIn) -> Str {
+  true  | :no_phone_list               => "If the news comes to you in their place, tell the coordinator that you don't have their phone list."
+  true  | :calls([])                   => "If the news comes to you in their place, they have no other calls."
+  true  | :calls(_)                    => "If the news comes to you in their place, and only when asked, make these calls first:"
+  false | :no_phone_list or :calls([]) => "There are no calls to hand you."
+  false | :calls(_)                    => "You may be handed some of these calls. Only when asked, make those first, in order:"
 }
 
 fn Card.incoming_call(self) -> List<Text> {
@@ -347,9 +351,8 @@ fn add_steps(
       continue
     }
 
-    if not step.person.has_number() or not step.has_list {
-      why = if step.person.has_number() { "no phone list" } else { "no number" }
-      add_wrapped(edit lines, label, lead + skipped_call(step, why))
+    if not step.person.has_number() {
+      add_wrapped(edit lines, label, lead + skipped_call(step, "no number"))
       continue
     }
 
@@ -395,13 +398,9 @@ fn add_handover(edit lines: List<Text>, under: Str, steps: [Step], hands_over_un
   }
 }
 
-// The number tells which of two namesakes is meant, but only someone who has it is shown it.
+// The number tells which of two namesakes is meant.
 fn named(step: Step) -> List<Text> {
-  if step.person.has_number() and step.has_list {
-    contact(step.person)
-  } else {
-    words(step.person.name)
-  }
+  if step.person.has_number() { contact(step.person) } else { words(step.person.name) }
 }
 
 fn skipped_call(step: Step, why: Str) -> List<Text> {

@@ -143,6 +143,16 @@ test "those calls are still on the deputy's card" {
     """
 }
 
+test "a deputy who lacks their caller's list has no calls to be handed" {
+  di = make(plan_of(with_deputy.replace("Bo +Di", "Bo")))[3].lines().join(" ")
+  expect di.contains("You stand in for Bo. There are no calls to hand you.  Then your own calls")
+}
+
+test "if the head has no other calls, their deputy needs no list" {
+  bo = make(plan_of("Ann{each("", " +Bo")}\n  Bo *"))[1].lines().join(" ")
+  expect bo.contains("If the news comes to you in their place, they have no other calls.")
+}
+
 test "everyone has a card, and a page breaks only between cards" (draws: List<Draw>) {
   cards = make(if each(false, true) { drawn_with_deputies(draws) } else { drawn_plan(draws) })
   pages = sheet(cards).split('\x0c').list()
@@ -167,6 +177,10 @@ test "a page holds as many cards as fit" {
     == [5, 7, 7, 2]
 }
 
+fn Card.deputy_steps(self) -> List<Step> {
+  if @stand_in is some(:calls(steps)) { steps } else { [] }
+}
+
 // Adds who is called, by whom and when, as `holder` follows these steps. `unnamed` is the calls
 // that they hand to a deputy, though they have no step for them.
 fn follow(
@@ -181,7 +195,7 @@ fn follow(
   var handed = List<Id>()
   for step in steps {
     called = step.person.id
-    if step.language is none or not has_digits(step.person) or not step.has_list { continue }
+    if step.language is none or not has_digits(step.person) { continue }
     if handed.has(called) { continue }
     calls.push((minute, holder, called))
     if away.has(called) {
@@ -199,7 +213,7 @@ fn follow(
         handed.extend(unnamed)
       }
 
-      first = (theirs.stand_in else []).filter(other => handed.has(other.person.id))
+      first = theirs.deputy_steps().filter(other => handed.has(other.person.id))
       var their_minute = minute
       follow(cards, called, first + theirs.steps, [], away, edit their_minute, edit calls)
     }
@@ -215,7 +229,7 @@ test "following the cards gives the calls that the screen shows" (draws: List<Dr
   var followed = List<(Int, Id, Id)>()
   if rows.find_where(row => row.heard_at() == 0) is some(first) {
     var minute = 0
-    steps = (cards[first].stand_in else []) + cards[first].steps
+    steps = cards[first].deputy_steps() + cards[first].steps
     follow(cards, rows[first].person.id, steps, [], away, edit minute, edit followed)
   }
 
@@ -295,12 +309,10 @@ fn Printed.labels(self, missed: Str) -> List<Text> {
   labels
 }
 
-// The labels of the calls that a deputy is asked to make. Each is named with or without a number.
+// The labels of the calls that a deputy is asked to make.
 fn Printed.asked(self, handed: [Text]) -> List<Text> {
-  labels = @labels("D").filter(label => handed.any(who => {
-    @instructions[label].starts_with("{who} (") or @instructions[label].starts_with("{who}, tel ")
-  }))
-
+  labels =
+    @labels("D").filter(label => handed.any(who => @instructions[label].starts_with("{who} (")))
   expect labels.size == handed.size
   labels
 }
@@ -368,10 +380,9 @@ fn Drill.go_down(edit self, holder: Person, card: Printed, labels: [Text], start
     if instruction.strip_suffix(". Tell the coordinator.")?.cut_text(": ")
         is some((who, some(why))) {
       expect @staff.any(
-        person => (told_apart(person) == who or person.name == who) and match why {
+        person => told_apart(person) == who and match why {
           "no shared language" => not holder.shares_language(person)
-          "no number" => holder.shares_language(person) and not has_digits(person)
-          else => why == "no phone list" and holder.shares_language(person) and has_digits(person)
+          else => why == "no number" and holder.shares_language(person) and not has_digits(person)
         }
       )
 
@@ -405,6 +416,8 @@ fn Drill.go_down(edit self, holder: Person, card: Printed, labels: [Text], start
   minute
 }
 
+const lacks_heads_list = "tell the coordinator that you don't have their phone list."
+
 fn drill(cards: [Printed], staff: [Person], timing: Timing) -> Drill {
   var acted = Drill { cards: copy cards, staff: copy staff, timing }
   head = staff.first() else return acted
@@ -413,6 +426,9 @@ fn drill(cards: [Printed], staff: [Person], timing: Timing) -> Drill {
   } else if cards.find_where(card => card.as_deputy?.contains("news comes to you") == true)
       is some(at) {
     if has_digits(staff[at]) and not staff[at].is_unreachable { acted.hear(staff[at], 0, none) }
+    if cards[at].as_deputy?.ends_with(lacks_heads_list) == true {
+      acted.reported.push(told_apart(head))
+    }
   }
 
   acted
@@ -475,8 +491,7 @@ fn check_printed(plan: Plan) {
   // head's deputy with no number is blocked too, though that's nobody's call.
   for at, row in rows {
     if row.outcome is :blocked(caller, _) and row.parent is some(owner) {
-      who = if may_know(rows, caller, at) { told_apart(row.person) } else { row.person.name }
-      expect today.reported.has(who)
+      expect today.reported.has(told_apart(row.person))
         or today.reported.has(told_apart(staff[owner]))
         or staff[caller].is_unreachable
     }
@@ -495,6 +510,10 @@ fn check_printed(plan: Plan) {
     expect (card.as_deputy is not none) == staff[holder].is_deputy
     if card.as_deputy is some(text) and rows[holder].parent is some(owner) {
       expect text.starts_with("AS DEPUTY You stand in for {staff[owner].name}")
+      expect text.ends_with(lacks_heads_list)
+        == (owner == 0
+          and not staff[0].list_holders.has(staff[holder].id)
+          and rows.count(row => row.parent == 0) > 1)
     }
   }
 
@@ -509,6 +528,30 @@ fn check_printed(plan: Plan) {
       none => "As the tree stands, the news won't reach you. Tell the coordinator."
     }
   }
+}
+
+// It's what a stranger learns from a card that's dropped in the street.
+fn check_names(plan: Plan) {
+  rows = Cascade(plan).rows
+  for holder, card in make(plan) {
+    text = card.lines().join(" ")
+    for at, row in rows {
+      if at == holder or at == rows[holder].parent or may_know(rows, holder, at) { continue }
+      expect not text.contains(row.person.name)
+      expect not has_digits(row.person) or not text.contains(row.person.phone)
+    }
+  }
+}
+
+test "a card names nobody whose number its holder lacks, but a deputy or their caller" (
+  draws: List<Draw>,
+) {
+  check_names(if each(false, true) { drawn_with_deputies(draws) } else { drawn_plan(draws) })
+}
+
+test "nor does it in deep trees" {
+  set_time_limit(120s)
+  for seed in 0..300 { check_names(deep_plan(seed)) }
 }
 
 // Longer names make the lines wrap in different places.
