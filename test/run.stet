@@ -134,6 +134,21 @@ fn large_office_with_deputies(width: Int) {
   check_cards(large_size)
 }
 
+// The head holds the lists of P1 and P2, but not that of P3, who calls P7 and their deputy P8.
+fn large_office_with_lacked_lists() {
+  save_large_office(2, true)
+  play([("p", "Wrote {large_size.with_commas()} cards")])
+  head = io.read_text("pocket-cards.txt").split_text("PHONE TREE").get(1) else panic("no card")
+  text = head.words().list().join(" ")
+  if not text.contains("Their deputy, P8,") or text.contains(" P7,") {
+    panic("the head's card doesn't have just the deputy from P3's list")
+  }
+
+  if not text.contains("For any calls left on P3's list, tell the coordinator.") {
+    panic("the head's card doesn't say what to do about the rest of P3's list")
+  }
+}
+
 fn main() {
   small_office()
   spare_copies()
@@ -141,4 +156,5 @@ fn main() {
   large_office(large_size, 3 * (large_size - 1))
   large_office_with_deputies(2)
   large_office_with_deputies(large_size - 1)
+  large_office_with_lacked_lists()
 }
