@@ -42,6 +42,10 @@ they can take. If the head is unreachable, the head's deputy has the news first.
 to hand over, and a deputy's card has those calls under "AS DEPUTY". In the file, a deputy has
 `"is_deputy": true`.
 
+From a phone list that its holder lacks, a card names only the deputy, and says to tell the
+coordinator about any calls that are left. If that deputy can take calls from the list, the card
+says to ask them to make all their D steps. A head's deputy who lacks the head's list has no D steps.
+
 In the timeline, `■` is the call that a person gets (yellow if it was inherited), `×` is a missed
 one, and `─` is the time they spend calling others. The cards are plain text with lines to cut
 along, so print them in a fixed-width font. They're written only if their file is missing, is empty
@@ -81,11 +85,16 @@ order of the same tree finishes sooner, whoever was marked when it ran.
 **The cards.** Everyone has one, with their caller and the minute that they hear when everyone
 answers. It has their whole list in order, with a shared language for each call that has one. It
 goes on to the list of someone they'd call only if that person has a number, and they have that phone
-list or it has a deputy. It then has all of it, with the deputy first, and picks the calls to hand
-over by the same rule as the times. The head's deputy's card has the rest of the head's list, and any
-other deputy's has extra calls only from their caller's. Which of those it has is only tested. These
-proofs stop before the card is put into words, so it's also only tested that a card says "no number"
-in place of a call, and gives no number that its holder lacks.
+list or it has a deputy. With the phone list it then has all of it, with the deputy first, and without
+it has just the deputy. Either way it picks the calls to hand over by the same rule as the times. No
+step is for someone on a list that the holder lacks, apart from its deputy.
+
+A deputy who lacks their caller's phone list has no extra calls. Otherwise the head's deputy's card
+has the rest of the head's list, and any other deputy's has extra calls only from their caller's.
+Which of those it has is only tested, including that "all the D steps" are just the calls to hand
+over. These proofs stop before the card is put into words, so it's also only tested that a card says
+"no number" in place of a call, says what to do about those who are left off, and prints neither
+their names nor their numbers.
 
 **Edits.** Adding, moving or reordering people loses and repeats nobody, and changes nobody's name,
 number, languages or mark. Removing someone does none of that to anyone else. Clearing the marks
@@ -111,7 +120,8 @@ has a comma, or if the head is a deputy or a list has two.
 ## What's only tested
 - Which language names count as the same, and which names and numbers count as blank.
 - The printed cards. A test reads the sheet and acts it out, and compares the calls and the
-  promised minutes with the cascade's.
+  promised minutes with the cascade's. The example's sheet, which has no deputies, is compared with
+  the one from before anyone was left off a card.
 - Where an edit puts people, when it's refused and who is given a phone list, along with correcting
   details, marking someone, choosing a newcomer's id and who is or stops being a deputy. These are
   compared with a model. Another test checks that only a new caller or a new deputy gains a phone
