@@ -57,60 +57,61 @@ it, and the message names the person and the language. Write `["Arabic", "Englis
 languages, or `["Kurdish (Sorani)"]` for one.
 
 ## What's proved
-The proofs are about work that finishes. They don't show that the program never crashes.
+The proofs don't show that the program never crashes or hangs. They stop before anything is put into
+words, so what the screen and the printed cards say is only tested. So is which languages count as
+the same, and which numbers count as blank.
 
 **The times,** for every tree, whoever is marked unreachable:
-- Everyone is timed, on the list that the plan puts them on and in its order, except that a missing
-  person's deputy comes first. Inherited calls come straight after the missed call, and a deputy
-  makes those that they're handed before their own.
+- The times are always those of the current plan, and cover everyone in it.
 - Nobody makes two calls at once, or calls before they've heard. Nobody is called twice.
+- Each list is called in order, except that a missing person's deputy comes first. Inherited calls
+  come straight after the missed call. A deputy makes the calls that they're handed before their own.
 - A call takes the time that was set for an answered or a missed one. It starts as soon as the
-  caller has heard and has ended their call before it.
-- Every caller shares a language with the person called, and has the phone list for any call that
-  they inherit, apart from one to that list's deputy. Nobody whose number is blank is called.
-- The calls on a person's list fall to them if they hear, and to whoever called them if they don't
-  answer. But if their deputy answers, each call falls to the deputy exactly if the deputy can make
-  it, and all that the caller could inherit through it. Each is made unless a language, a number or
-  a phone list is missing, and the first of those that's missing is the reason.
-- If the head is unreachable, a deputy who has a number and isn't unreachable has the news at minute
-  0, and the head's other calls fall to them. Otherwise nobody hears.
-- Everyone who would hear with the same phone lists and no deputies still hears.
-- Someone is on the list of those not reached exactly if they're unreachable or nobody calls them.
-  The finish is when the last person hears.
-- The times that the screen draws from are always those of the current plan.
+  caller has heard and is free.
+- Someone who hears is responsible for their own list. If they don't answer, their caller takes it
+  over. If they can't be called at all, nobody does.
+- After a missed call, a deputy who answers is handed each call on that list that they can make. The
+  exception is a call that, if it were missed too, could lead to one that the caller can make and the
+  deputy can't.
+- A call is made unless it lacks a shared language, a number or a phone list, and the first of those
+  that it lacks is the reason. Only an inherited call needs a phone list, and not if it's to a deputy.
+- If the head is unreachable, their deputy has the news at minute 0 and takes over their list. If
+  there's no deputy, or the deputy is unreachable or has no number, nobody hears.
+- With the same phone lists, everyone who would hear without deputies still hears, though perhaps
+  later.
+- The list of those not reached has everyone who doesn't hear, and nobody else. The finish is when
+  the last person hears.
 
-**Automatic ordering** changes nothing but the order of the lists, so no deputy either. When everyone answers, no other
-order of the same tree finishes sooner, whoever was marked when it ran.
+**Automatic ordering** changes only the order of the lists. When everyone answers, no other order of
+the same tree finishes sooner, whoever was marked when it ran.
 
-**The cards.** Everyone has one, with their caller and the minute that they hear when everyone
-answers. It has their whole list in order, with a shared language for each call that has one. It
-goes on to the list of someone they'd call only if that person has a number, and they have that phone
-list or it has a deputy. With the phone list it then has all of it, with the deputy first, and without
-it has just the deputy. Either way it picks the calls to hand over by the same rule as the times. No
-step is for someone on a list that the holder lacks, apart from its deputy.
-
-A deputy who lacks their caller's phone list has no extra calls. Otherwise the head's deputy's card
-has the rest of the head's list, and any other deputy's has extra calls only from their caller's.
-Which of those it has is only tested, including that "all the D steps" are just the calls to hand
-over. These proofs stop before the card is put into words, so it's also only tested that a card says
-"no number" in place of a call, says what to do about those who are left off, and prints neither
-their names nor their numbers.
+**The cards.**
+- Everyone has one, with their caller and the minute that they hear when everyone answers.
+- It has their whole list in order, with a shared language for each call that has one.
+- For each person that they can call, it goes on to that person's list. If they have that phone
+  list, it has all of it, with the deputy first. If not, it has just the deputy, if there is one.
+- No step is for someone on a list that the holder lacks, apart from its deputy.
+- It picks the calls to hand over by the same rule as the times.
+- A deputy's D steps come only from their caller's list, and there are none if they lack that phone
+  list. If the head's deputy has it, they get all the head's other calls. For any other deputy, it's
+  only tested that the D steps are the right ones, and so that "all the D steps" hands over the
+  right calls.
 
 **Edits.** Adding, moving or reordering people loses and repeats nobody, and changes nobody's name,
-number, languages or mark. Removing someone does none of that to anyone else. Clearing the marks
-changes only the marks. The other proofs of edits say nothing about who has a phone list, or
-who is a deputy.
+number, languages or mark. Removing someone does none of that to anyone else. Who then calls whom,
+has a phone list or is a deputy is only tested. Clearing the marks changes only the marks.
 
 **Saving.**
-- Each change to the plan, including an undo, raises its revision. A save is tried whenever the
-  revision has moved, and exactly if it fails, a problem is noted and a spare copy of that plan is
-  tried.
-- A file that can't be read as a tree isn't opened. A save asks to replace the file only if it holds
-  what this run read or tried to write. Stet's library then checks that it's still unchanged.
-- A spare copy is saved in the same way, over this run's own copy or to a name that's missing.
-- Nothing is written but the tree, its spare copy and the cards, and the cards only after a check
-  that their file isn't the tree's. They ask to replace only a file that's missing, is empty or
-  begins as a sheet does. That real sheets begin that way is only tested.
+- A save is tried after every change, including an undo. A spare copy is tried if that fails, and
+  only then. That the file reads back as the same plan is only tested.
+- A file that can't be read as a tree isn't opened.
+- A save replaces the tree's file only if it still holds what this run read or tried to write. That's
+  checked just before the write, so another program's change in that last instant could be lost.
+- A spare copy goes to a name that's free, or over the file that this run remembers as its copy,
+  after the same check. That it remembers the right file is only tested.
+- The cards are written only after a check that their file isn't the tree's, and that it's missing,
+  is empty or begins as a sheet of cards does. That real sheets begin that way is only tested.
+- No file is changed except by a save, a spare copy or writing the cards.
 
 ## What's checked as it runs
 A file or a form is refused if someone has no name or no language, or a time isn't from 1 to 999.
@@ -120,8 +121,10 @@ has a comma, or if the head is a deputy or a list has two.
 ## What's only tested
 - Which language names count as the same, and which names and numbers count as blank.
 - The printed cards. A test reads the sheet and acts it out, and compares the calls and the
-  promised minutes with the cascade's. The example's sheet, which has no deputies, is compared with
-  the one from before anyone was left off a card.
+  promised minutes with the cascade's. Tests also check that a card says "no number" in place of a
+  call, says what to do about those who are left off, and prints neither their names nor their
+  numbers. The example's sheet, which has no deputies, is compared with the one from before anyone
+  was left off a card.
 - Where an edit puts people, when it's refused and who is given a phone list, along with correcting
   details, marking someone, choosing a newcomer's id and who is or stops being a deputy. These are
   compared with a model. Another test checks that only a new caller or a new deputy gains a phone
