@@ -6,7 +6,9 @@ import ./cards
 import ./cascade { Row }
 import ./edits
 import ./people { Id }
+import ./reading { laid_out }
 import ./samples { amman, shape }
+import ./saved
 import ./tree { Plan }
 import ./typing { after_typing, down, left, right, up }
 import ./wording
@@ -400,4 +402,48 @@ test "a removed person's deputy stops being one, and takes over if it's the head
 test "the person at the top can't be a deputy" {
   (app, screen) = rearranged(on("Rania", "s"))
   expect app.revision == 0 and screen.contains("The person at the top isn't on anyone's list.")
+}
+
+// The keys that put this in place of Omar's number.
+fn give_omar(phone: Str) -> Text { on("Omar", "e\r\x15{phone}\r\r") }
+
+// The rows of those whose printed card has a line that reads like this.
+fn cards_reading(plan: Plan, text: Str) -> List<Int> {
+  runs_from_right = each(false, true)
+  printed = cards.sheet(cards.make(plan)).split_text("PHONE TREE").list()[1..]
+  var found = List<Int>()
+  for at, card in printed {
+    if card.lines().any(line => laid_out(line, runs_from_right).contains(text)) { found.push(at) }
+  }
+
+  found
+}
+
+// Rania, Omar himself, Claire and Samir.
+const have_omars_number: List<Int> = [0, 2, 3, 5]
+
+test "a number in Arabic digits reads from the left, and is kept as it was typed" {
+  (typed, read) = each(
+    ("٠٦ ٥٥٥ ٠١٠٣", "06 555 0103"),
+    ("٠٦-٥٥٥-٠١٠٣", "06-555-0103"),
+    ("+٩٦٢ ٦ ٥٥٥ ٠١٠٣", "+962 6 555 0103"),
+  )
+  start = amman([("Omar Khalil", each("Omar Khalil", "عمر خليل"))])
+  (app, screen) = after_typing(start, [give_omar(typed)])
+  expect cards_reading(app.plan.value, "tel {read}") == have_omars_number
+  expect screen.lines().any(line => laid_out(line).contains("tel {read}"))
+  expect screen.contains("All 15 hear") and saved.encode(app.plan.value).contains(typed)
+  expect after_typing(app.plan.value, [on("Omar", "e")]).1.contains(typed)
+}
+
+test "so does one that follows an Arabic word" {
+  (app, screen) = after_typing(amman(), [give_omar("موبايل 06 555 0103")])
+  expect cards_reading(app.plan.value, "06 555 0103") == have_omars_number
+  expect cards_reading(app.plan.value, laid_out("موبايل")) == have_omars_number
+  expect screen.lines().any(line => laid_out(line).contains("06 555 0103"))
+}
+
+test "and each of two numbers with an Arabic word between them" {
+  plan = after_typing(amman(), [give_omar("06 555 0103 أو 079 555 0199")]).0.plan.value
+  expect cards_reading(plan, "06 555 0103 {laid_out("أو")} 079 555 0199") == have_omars_number
 }
