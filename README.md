@@ -51,6 +51,13 @@ one, and `─` is the time they spend calling others. The cards are plain text w
 along, so print them in a fixed-width font. They're written only if their file is missing, is empty
 or holds earlier cards. Any other file is left alone, and the screen says so.
 
+A number reads from the left in the order typed, whatever its digits and the words beside it. The
+cards and the screen show it in Western digits, and the form and the file keep what was typed. On
+the sheet, a number that has an Arabic word in it, or ends in a sign such as `*`, also gets invisible
+direction marks. The screen can't use those, so it puts `ː` after an Arabic word that comes before
+digits. A terminal that lays out Arabic may still reverse a number's groups in the form, in a number
+that wraps onto a second row, or if it's set to run whole rows from the right. So dial from the cards.
+
 A language's name can't have a comma in it, Latin (`,`) or Arabic (`،`). In the form, a comma
 separates two languages. A file that has such a name isn't opened, even if an earlier version opened
 it, and the message names the person and the language. Write `["Arabic", "English"]` for two
@@ -125,6 +132,8 @@ has a comma, or if the head is a deputy or a list has two.
   call, says what to do about those who are left off, and prints neither their names nor their
   numbers. The example's sheet, which has no deputies, is compared with the one from before anyone
   was left off a card.
+- That a number reads in the order typed. Tests lay out the cards and the screen by their own model of
+  Unicode's rules for mixed directions.
 - Where an edit puts people, when it's refused and who is given a phone list, along with correcting
   details, marking someone, choosing a newcomer's id and who is or stops being a deputy. These are
   compared with a model. Another test checks that only a new caller or a new deputy gains a phone

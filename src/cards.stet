@@ -4,6 +4,7 @@ import extra/tui
 import ./cascade { Cascade, Row }
 import ./edits
 import ./handover { is_handed_over, knows_number }
+import ./numbers
 import ./outline { Entry, Outline }
 import ./people { Id, Person, can_call, can_talk }
 import ./tree { Plan, without_marks }
@@ -414,7 +415,8 @@ fn words(text: Str) -> List<Text> { text.words().map(word => "{word}") }
 // The number is one piece, so that it's never split over two lines. A missing one leaves a blank to
 // fill in by hand.
 fn contact(person: Person) -> List<Text> {
-  words("{person.name},") + ["tel {if person.has_number() { person.phone } else { "___________" }}"]
+  number = if person.has_number() { numbers.for_paper(person.phone) } else { "___________" }
+  words("{person.name},") + ["tel {number}"]
 }
 
 // Nothing is cut off: a piece that's too long for a line runs past the edge.

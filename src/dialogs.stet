@@ -3,6 +3,7 @@ import extra/term_ui as ui
 import ./app { App }
 import ./chart { bad, muted }
 import ./edits
+import ./numbers
 import ./wording
 
 pub fn show(edit app: App) {
@@ -113,7 +114,7 @@ fn unreached(edit app: App) {
 
 fn card(edit app: App, lines: [Text]) {
   ui.dialog("card", "Pocket card", width: :fixed(52), height: :percent(90), () => {
-    ui.scroll_list("lines", lines.size, at => ui.text(lines[at]))
+    ui.scroll_list("lines", lines.size, at => ui.text(numbers.for_screen(lines[at])))
     footer(edit app, "↑↓ scroll  Esc close")
   })
 }

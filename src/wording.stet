@@ -1,5 +1,6 @@
 // The cascade in words.
 import ./cascade { Cascade, Row }
+import ./numbers
 import ./people { Person }
 
 pub fn summary(cascade: Cascade) -> Text {
@@ -65,5 +66,6 @@ fn caller_name(cascade: Cascade, caller: Size, owner: Size) -> Text {
 // Without "tel" before it, a number that follows an Arabic name is drawn with its groups of digits
 // in the opposite order.
 pub fn name_and_phone(person: Person) -> Text {
-  if person.has_number() { "{person.name}, tel {person.phone}" } else { person.name }
+  if not person.has_number() { return person.name }
+  "{person.name}, tel {numbers.for_screen(numbers.for_paper(person.phone))}"
 }
