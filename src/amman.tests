@@ -447,3 +447,27 @@ test "and each of two numbers with an Arabic word between them" {
   plan = after_typing(amman(), [give_omar("06 555 0103 أو 079 555 0199")]).0.plan.value
   expect cards_reading(plan, "06 555 0103 {laid_out("أو")} 079 555 0199") == have_omars_number
 }
+
+test "a number with no digit counts as blank, and is kept as it was typed" {
+  typed = each("n/a", "-", "لا يوجد")
+  (app, screen) = after_typing(amman(), [give_omar(typed)])
+  expect screen.contains("11 of 15 hear within 24 min") and hears(app, "Omar") == "no number"
+  expect screen.contains("Not reached (4): Omar Khalil, Claire Dubois, Idriss Mahamat, Samir Qasem")
+  expect not screen.contains(", tel")
+
+  plan = app.plan.value
+  expect card_texts(plan)[0].contains(" 2. Omar Khalil: no number. Tell the coordinator. 3. ")
+  expect card_texts(plan) == card_texts(amman([("06 555 0103", "")]))
+  expect after_typing(plan, [on("Omar", "e")]).1.contains("Phone       {typed} ")
+  expect saved.encode(plan).contains("\"{typed}\"") and saved.decode(saved.encode(plan)) == plan
+}
+
+test "one digit is enough, in any script" {
+  screen = after_typing(amman(), [give_omar(each("ext 7", "٧"))]).1
+  expect screen.contains("All 15 hear within 27 min")
+}
+
+test "a head's deputy whose number has no digit doesn't have the news" {
+  screen = after_typing(amman(), [give_omar("n/a"), "s", on("Rania", "x")]).1
+  expect screen.contains("Nobody hears")
+}
