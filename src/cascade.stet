@@ -1,5 +1,6 @@
 // Works out when each person hears the news, or why they don't. Times are minutes after the head of
 // the tree has it.
+import unicode
 import ./handover { is_able, is_as_able, is_handed_over, knows_number }
 import ./outline { Outline }
 import ./people { can_call, can_talk, Person }
@@ -256,6 +257,16 @@ pub proof fn deputies_strand_nobody(head: Branch, timing: Timing) {
     prove every at in 0..plain.rows.size { keeps_up(ours, plain, at) } by {
       always_keeps_up(ours, plain, at)
     }
+  }
+}
+
+// Apart from the head, nobody is phoned or has the news unless there's a digit in their number.
+// This doesn't ask `has_number`, which the other claims share with the code.
+pub proof fn only_digits_are_dialled(cascade: Cascade, at: Size) {
+  claim if cascade.rows.get(at) is some(row)
+      and row.parent is not none
+      and row.outcome is :first | :called(_) {
+    any char in row.person.phone.chars { unicode.is_digit(char) }
   }
 }
 

@@ -4,6 +4,10 @@ table Piece        | typed: Str | seen: Str {
   capital          | "B"        | "b"
   arabic           | "ع"        | "ع"
   accented         | "e\u{301}" | "é"
+  hyphen           | "-"        | "-"
+  western_digit    | "7"        | "7"
+  arabic_digit     | "٧"        | "٧"
+  thai_digit       | "๗"        | "๗"
   space            | " "        | " "
   no_break_space   | "\u{a0}"   | " "
   thin_space       | "\u{2009}" | " "
@@ -32,7 +36,7 @@ test "languages match exactly if they read the same" (first: List<Piece>, second
   expect person.speaks(Language(typed(second))) == (seen(first) == seen(second))
 }
 
-test "a number is blank exactly if there's nothing to see in it" (pieces: List<Piece>) {
+test "a number is blank exactly if it has no digit" (pieces: List<Piece>) {
   person = Person { id: Id(1), name: "Ann", phone: typed(pieces), languages: [Language("Arabic")] }
-  expect person.has_number() == not seen(pieces).is_empty()
+  expect person.has_number() == pieces.any(piece => piece.name.ends_with("digit"))
 }

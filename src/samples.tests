@@ -93,7 +93,7 @@ pub data Draw {
   deputy: u8,
 }
 
-const blank_numbers: List<Text> = ["", " \u{a0}", "\u{200b}"]
+const blank_numbers: List<Text> = ["", " \u{a0}", "\u{200b}", "n/a", "+-", "لا يوجد"]
 
 // Whether someone in one of these trees can be dialed, without asking the code that's being tested.
 pub fn has_digits(person: Person) -> Bool { person.phone.bytes.any(byte => byte.is_digit()) }
@@ -115,7 +115,7 @@ fn drawn_branch(draws: [Draw], at: Size) -> Branch {
   var person = Person {
     id: Id(at + 1),
     name: "P{at}.",
-    phone: if draw.number % 5 == 4 { blank_numbers[draw.number % 3] } else { "555 {100 + at}" },
+    phone: if draw.number % 5 == 4 { blank_numbers[draw.number % 6] } else { "555 {100 + at}" },
     languages: languages.map(name => Language(name)),
     is_unreachable: draw.is_unreachable and at > 0,
   }
