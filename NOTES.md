@@ -7,7 +7,7 @@
 
 ## Rules that must always hold
 1. Nobody makes two calls at once, or calls anyone before they've heard the news themselves.
-2. Nobody is counted on to call a person they share no language with, whose number is blank, or
+2. Nobody is counted on to call a person they share no language with, whose number has no digit, or
    whose number is on a phone list that they lack. That goes for the screen and for the cards. But
    whoever may call a person also has their deputy's number.
 3. When someone doesn't answer, their caller takes over their calls, apart from those handed to
@@ -69,7 +69,9 @@
 - A number may be blank, but then that person isn't called, and their caller's card says to tell the
   coordinator. The person at the top needs no number. A card leaves a gap for its holder's blank
   number, and for that of the person who'll call them.
-- Spaces and invisible characters alone don't make a name, a number or a language.
+- Spaces and invisible characters alone don't make a name or a language.
+- A digit is one of 0 to 9 as some script writes them. Signs such as ² and ① aren't digits, and nor
+  are numbers written as words or in Chinese characters.
 - Languages match by their names, ignoring case, invisible characters and how widely the words are
   spaced. "Arabic" and "العربية" are different languages.
 - Automatic ordering ignores the marks and leaves them in place. Where two branches take equally

@@ -51,6 +51,9 @@ one, and `─` is the time they spend calling others. The cards are plain text w
 along, so print them in a fixed-width font. They're written only if their file is missing, is empty
 or holds earlier cards. Any other file is left alone, and the screen says so.
 
+A number with no digit in it, such as "n/a", counts as blank. One digit in any script is enough, and
+nothing more is checked, so a number that's too short or wrong is still counted on.
+
 A number reads from the left in the order typed, whatever its digits and the words beside it. The
 cards and the screen show it in Western digits, and the form and the file keep what was typed. On
 the sheet, a number that has an Arabic word in it, or ends in a sign such as `*`, also gets invisible
@@ -66,7 +69,7 @@ languages, or `["Kurdish (Sorani)"]` for one.
 ## What's proved
 The proofs don't show that the program never crashes or hangs. They stop before anything is put into
 words, so what the screen and the printed cards say is only tested. So is which languages count as
-the same, and which numbers count as blank.
+the same.
 
 **The times,** for every tree, whoever is marked unreachable:
 - The times are always those of the current plan, and cover everyone in it.
@@ -82,6 +85,7 @@ the same, and which numbers count as blank.
   deputy can't.
 - A call is made unless it lacks a shared language, a number or a phone list, and the first of those
   that it lacks is the reason. Only an inherited call needs a phone list, and not if it's to a deputy.
+- Apart from the head, nobody is phoned or has the news unless their number has a digit.
 - If the head is unreachable, their deputy has the news at minute 0 and takes over their list. If
   there's no deputy, or the deputy is unreachable or has no number, nobody hears.
 - With the same phone lists, everyone who would hear without deputies still hears, though perhaps
@@ -126,7 +130,8 @@ A file is also refused if it isn't one tree, in which everyone has their own id,
 has a comma, or if the head is a deputy or a list has two.
 
 ## What's only tested
-- Which language names count as the same, and which names and numbers count as blank.
+- Which language names count as the same, which names count as blank, and that any number
+  with a digit counts.
 - The printed cards. A test reads the sheet and acts it out, and compares the calls and the
   promised minutes with the cascade's. Tests also check that a card says "no number" in place of a
   call, says what to do about those who are left off, and prints neither their names nor their

@@ -44,12 +44,8 @@ pub data Person {
   is_deputy: Bool = false,
 }
 
-// A number is blank if there's nothing to see in it.
-pub fn Person.has_number(self) -> Bool { @phone.chars.any(char => is_visible(char)) }
-
-fn is_visible(char: Char) -> Bool {
-  not char.is_space() and not unicode.is_default_ignorable(char)
-}
+// A number is blank unless it has a digit, in any script.
+pub fn Person.has_number(self) -> Bool { @phone.chars.any(char => unicode.is_digit(char)) }
 
 pub spec fn can_talk(a: Person, b: Person) -> Bool {
   any mine in a.languages {
