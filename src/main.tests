@@ -466,6 +466,73 @@ test "each change is on disk at once or the screen says so, and no other file is
   })
 }
 
+// The words on the screen, however its lines are broken.
+fn screen_words() -> Text { last_screen().words().list().join(" ") }
+
+const ready = "Wrote 15 cards to pocket-cards.txt, ready to print."
+
+const out_of_date =
+  "Wrote 15 cards to pocket-cards.txt, but office.json has changed, so they may be out of date."
+
+fn use_amman() {
+  Env.arguments = ["office.json"]
+  io.save("office.json", amman_text())
+}
+
+test "the cards aren't called ready while someone else has changed or removed the tree's file" {
+  run_as_written()
+  use_amman()
+  corrected = amman_text([("0103", "9999")])
+  for seconds in [2, 4, 6] { Stdin.after(1s * seconds, "p") }
+  Stdin.after(8s, "q")
+  code = main_while(() => {
+    io.save("office.json", corrected)
+    _ = tasks.sleep(2s)
+    expect screen_words().contains(out_of_date) and io.read_text("office.json") == corrected
+    expect io.read_text("pocket-cards.txt").count("0103") == 4
+
+    io.save("office.json", amman_text())
+    _ = tasks.sleep(2s)
+    expect screen_words().contains(ready)
+
+    io.remove("office.json")
+    _ = tasks.sleep(2s)
+    expect screen_words().contains(out_of_date)
+  })
+
+  expect code == 0 and not Fs.files.has("office.json") and spare_names().is_empty()
+}
+
+test "nor while it can't be read" {
+  run_as_written()
+  use_amman()
+  is_folder = each(false, true)
+  Stdin.after(2s, "p")
+  Stdin.after(3s, "q")
+  code = main_while(() => {
+    if is_folder {
+      io.remove("office.json")
+      io.make_folders("office.json")
+    } else {
+      file_details.chmod("office.json", 0o200)
+    }
+  })
+
+  expect code == 0 and screen_words().contains(out_of_date)
+  expect io.read_text("pocket-cards.txt").count("PHONE TREE") == 15
+}
+
+test "a change of the run's own leaves the cards ready, even if the disk was too full to save it" {
+  run_as_written()
+  use_amman()
+  room = Fs.free_bytes
+  if each(false, true) { Fs.free_bytes = 0 }
+  Stdin.after(500ms, "{down}x")
+  Stdin.after(2s, "p")
+  Stdin.after(3s, "q")
+  expect main_while(() => Fs.free_bytes = room) == 0 and screen_words().contains(ready)
+}
+
 test "it stops if the file can't be read" {
   run_as_written()
   io.make_folders("office")
