@@ -533,6 +533,64 @@ test "a change of the run's own leaves the cards ready, even if the disk was too
   expect main_while(() => Fs.free_bytes = room) == 0 and screen_words().contains(ready)
 }
 
+// What happens to the tree's file before the coordinator acts.
+type Meddling = nothing | edited | emptied | removed | put_back | disk_full
+
+type Meddlings = List<(Meddling, Action)> where it.size <= 6
+
+fn tree_bytes() -> List<u8>? { Fs.files.get("tree.json") }
+
+fn put_tree(bytes: List<u8>?) {
+  if bytes is some(held) {
+    Fs.files["tree.json"] = held
+  } else {
+    _ = Fs.files.swap_remove("tree.json")
+  }
+}
+
+test "the cards are ready exactly if the tree's file is as this run left it" (
+  starts_missing: Bool,
+  steps: Meddlings,
+) {
+  run_as_written()
+  set_time_limit(120s)
+  if starts_missing { put_tree(none) }
+  start = plan_file.open("tree.json").1
+  keys = steps.map(((_, action)) => action.keys)
+  for at, typed in keys {
+    Stdin.after(4s * at + 2s, typed)
+    Stdin.after(4s * at + 4s, "p")
+  }
+
+  Stdin.after(4s * keys.size + 2s, "\x03")
+  _ = main_while(() => {
+    var ours = tree_bytes()
+    for at, (meddling, _) in steps {
+      match meddling {
+        :nothing => {}
+        :edited => put_tree(concat([tree_bytes() else [], "\n"]))
+        :emptied => put_tree([])
+        :removed => put_tree(none)
+        :put_back => put_tree(ours)
+        :disk_full => Fs.free_bytes = 0
+      }
+
+      before = tree_bytes()
+      _ = tasks.sleep(2s)
+      if tree_bytes() != before { ours = tree_bytes() }
+      Fs.free_bytes = 1_000_000
+      is_ours = tree_bytes() == ours
+      _ = tasks.sleep(2s)
+
+      plan = after_typing(start, keys[..at + 1]).0.plan.value
+      if plan.head is none { continue }
+      expect io.read_text("pocket-cards.txt") == cards.sheet(cards.make(plan))
+      expect screen_words().contains("ready to print") == is_ours
+      expect screen_words().contains("but tree.json has changed") == not is_ours
+    }
+  })
+}
+
 test "it stops if the file can't be read" {
   run_as_written()
   io.make_folders("office")
