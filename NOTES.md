@@ -28,6 +28,7 @@
 13. A card never gives a number that its holder lacks, apart from a deputy's and their own caller's.
 14. What's left off cards for want of a phone list changes no card in a tree that has no deputies.
 15. Every number on a card reads from the left in the order that it's dialled.
+16. Cards are never called ready to print while the tree's file holds someone else's change.
 
 ## Other rules
 - Omar's phone list is the numbers of the people Omar calls. Someone who inherits Omar's calls can

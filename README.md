@@ -49,7 +49,9 @@ says to ask them to make all their D steps. A head's deputy who lacks the head's
 In the timeline, `■` is the call that a person gets (yellow if it was inherited), `×` is a missed
 one, and `─` is the time they spend calling others. The cards are plain text with lines to cut
 along, so print them in a fixed-width font. They're written only if their file is missing, is empty
-or holds earlier cards. Any other file is left alone, and the screen says so.
+or holds earlier cards. Any other file is left alone, and the screen says so. The cards always come
+from the tree on the screen. If something else has changed or removed the tree's file by the time
+they're written, or it can't be read, the screen says that they may be out of date.
 
 A number with no digit in it, such as "n/a", counts as blank. One digit in any script is enough, and
 nothing more is checked, so a number that's too short or wrong is still counted on.
@@ -148,6 +150,7 @@ has a comma, or if the head is a deputy or a list has two.
 - That the file reads back as the plan on the screen, including with a failing disk and with several
   runs at once. If the screen's code crashes just after a save, that key is undone on the screen
   but not in the file.
+- That the cards are called ready to print only if the tree's file is as this run left it.
 - Which name a spare copy takes, and that the screen and the closing message say where it is, or
   that it couldn't be written.
 - The screen and its keys, including that it shows the times and names that were worked out. A

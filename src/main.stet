@@ -97,7 +97,9 @@ fn State.print_cards(self) -> Text {
     return "Can't write the cards: {e.unquoted()}"
   }
 
-  "Wrote {all_cards.size.with_noun("card", "cards")} to {name}, ready to print."
+  wrote = "Wrote {all_cards.size.with_noun("card", "cards")} to {name}"
+  if @file.is_unchanged() { return "{wrote}, ready to print." }
+  "{wrote}, but {@file.path.display()} has changed, so they may be out of date."
 }
 
 // What the cards' file holds, or none if that's something that they mustn't replace.

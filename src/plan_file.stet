@@ -61,6 +61,22 @@ pub fn PlanFile.save(edit self, plan: Plan) {
   @contents = bytes
 }
 
+// False if someone else has changed or removed the file, or it can no longer be read.
+pub fn PlanFile.is_unchanged(self) -> Bool {
+  claim if result {
+    any file_changes.snapshot(source, _) returned seen { source == @path and @is_ours(seen.bytes) }
+  }
+
+  {
+    // Reading a pipe would wait for ever.
+    if io.stat(@path) is some(stat) and stat.kind is not :file { return false }
+    held = file_changes.snapshot(@path).bytes
+    held == @contents or held == @attempted
+  } catch _ {
+    false
+  }
+}
+
 spec fn PlanFile.is_ours(self, bytes: [u8]?) -> Bool { bytes == @contents or bytes == @attempted }
 
 // `current` is the latest copy that this run has made.
