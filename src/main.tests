@@ -591,6 +591,62 @@ test "the cards are ready exactly if the tree's file is as this run left it" (
   })
 }
 
+const copies_are = "Spare copies, which may be newer or older than this tree:"
+
+test "the next run names a spare copy, until the first key" {
+  run_as_written()
+  use_amman()
+  Stdin.after(2s, "aZaid\r7\rArabic\r")
+  Stdin.after(3s, "\x03")
+  expect main_while(() => io.save("office.json", amman_text() + "\n")) == 1
+  expect io.read_text("office.json.unsaved").contains("Zaid")
+
+  left = copy Fs.files
+  Stdout.out.clear()
+  Stdin.after(2s, down)
+  Stdin.after(4s, "q")
+  code = main_while(() => {
+    expect screen_words().contains("All 15 hear")
+    expect screen_words().contains("{copies_are} office.json.unsaved. ")
+    _ = tasks.sleep(2s)
+    expect screen_words().contains("Huda Nasser, tel") and not screen_words().contains("Spare")
+  })
+
+  expect code == 0 and Fs.files == left
+}
+
+test "copies are named in order of number, even if the tree is missing or refused" {
+  run_as_written()
+  use_amman()
+  for name in ["office.json.unsaved-10", "office.json.unsaved-2", "office.json.unsaved-old"] {
+    Fs.files[name] = []
+  }
+
+  Fs.files["other.json.unsaved"] = []
+  named = "{copies_are} office.json.unsaved-2, office.json.unsaved-10."
+  tree = each("there", "missing", "damaged", "locked")
+  if tree == "missing" { io.remove("office.json") }
+  if tree == "damaged" { io.save("office.json", "hello") }
+  if tree == "locked" { file_details.chmod("office.json", 0) }
+
+  Stdin.stays_open = false
+  code = main()
+  if tree == "there" or tree == "missing" {
+    expect screen_words().contains("{named} ")
+  } else {
+    expect code == 1 and Log.lines.size == 1 and Log.lines[0].ends_with(named)
+  }
+}
+
+test "with no copies, nothing is said of them" {
+  run_as_written()
+  Env.arguments = [each("tree.json", "missing.json", "no-folder/tree.json", "hello.json")]
+  io.save("hello.json", "hello")
+  Stdin.stays_open = false
+  _ = main()
+  expect not "{screen_words()}{Log.lines.join("")}".lower_ascii().contains("spare")
+}
+
 test "it stops if the file can't be read" {
   run_as_written()
   io.make_folders("office")
