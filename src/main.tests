@@ -647,6 +647,63 @@ test "with no copies, nothing is said of them" {
   expect not "{screen_words()}{Log.lines.join("")}".lower_ascii().contains("spare")
 }
 
+test "it says so if it can't look for copies, and opens the tree all the same" {
+  run_as_written()
+  Env.arguments = ["office/tree.json"]
+  Fs.files["office/tree.json"] = amman_text().into_bytes()
+  file_details.chmod("office", 0o300)
+  Stdin.stays_open = false
+  _ = main()
+  expect screen_words().contains("All 15 hear")
+  expect screen_words().contains("Can't look for spare copies")
+}
+
+// Endings that no run gives its copy.
+table Lookalike | ending: Str {
+  dash          | ".unsaved-"
+  word          | ".unsaved-old"
+  zero          | ".unsaved-0"
+  one           | ".unsaved-1"
+  padded        | ".unsaved-02"
+  signed        | ".unsaved--2"
+  no_dash       | ".unsaved2"
+  backup        | ".unsaved-2.bak"
+  copy_of_copy  | ".unsaved.unsaved"
+  other_tree    | "2.unsaved"
+}
+
+type CopyNumbers = List<u8> where it.size <= 6
+
+test "whatever copies earlier runs have left, the next names them all, and nothing else" (
+  taken: CopyNumbers,
+  others: List<Lookalike>,
+) {
+  run_as_written()
+  set_time_limit(120s)
+  Env.arguments = [each("tree.json", "north/عمان-2")]
+  tree = "{Env.arguments[0]}"
+  var numbers = taken.map(number => Int(number) + 1)
+  names = List.filled_by(257, at => "{tree}.unsaved{if at == 1 { "" } else { "-{at}" }}")
+  for number in numbers { Fs.files[names[number]] = [] }
+  for other in others { Fs.files["{tree}{other.ending}"] = [] }
+  Fs.files["elsewhere/{tree}.unsaved-300"] = []
+  Fs.files[tree] = amman_text().into_bytes()
+
+  // One more is left by a real run.
+  Stdin.after(2s, "x\x03")
+  expect main_while(() => Fs.files[tree] = saved.encode(plan_of("Zed")).into_bytes()) == 1
+  made = names.find_where(name => Fs.files.get(name)?.is_empty() == false) else panic("no copy")
+  numbers.push(made)
+
+  Stdout.out.clear()
+  Stdin.stays_open = false
+  _ = main()
+  listed = Set.of(numbers).keys().sorted().map(number => names[number]).join(", ")
+  expect screen_words()
+    .replace(" ", "")
+    .contains("{copies_are}{listed}.".replace(" ", "") + "a\u{a0}add")
+}
+
 test "it stops if the file can't be read" {
   run_as_written()
   io.make_folders("office")
