@@ -100,3 +100,6 @@
 - A run keeps to one spare copy. If someone else changes, locks or removes it, the next failed save
   takes the first free name, counting from `.unsaved` again. Anything takes a name, even an empty
   file. A copy isn't updated once the tree's own file can be saved again.
+- On opening, only names that a run could give count as spare copies, so `.unsaved-1` and
+  `.unsaved-02` don't. Each is named with the tree's folder, as that was typed. If the folder can't
+  be listed, the screen says so, and the tree opens all the same.

@@ -15,7 +15,9 @@ a file that doesn't exist yet. Each change is saved to it at once.
 
 If a save fails, or something else has changed the file, the tree goes to a spare copy beside it,
 which the screen names: office.json.unsaved, or if that's taken, office.json.unsaved-2, and so on.
-Open it like any other tree, and delete it when you no longer need it.
+Open it like any other tree, and delete it when you no longer need it. Until then, each run names the
+copies beside the tree as it opens, or refuses to open. It goes by their names alone, so it can't
+say which is newest.
 
 | Key | What it does |
 |-|-|
@@ -152,7 +154,7 @@ has a comma, or if the head is a deputy or a list has two.
   but not in the file.
 - That the cards are called ready to print only if the tree's file is as this run left it.
 - Which name a spare copy takes, and that the screen and the closing message say where it is, or
-  that it couldn't be written.
+  that it couldn't be written. That the next run names every copy.
 - The screen and its keys, including that it shows the times and names that were worked out. A
   script also drives the built program, with up to 5,000 people.
 

@@ -1,6 +1,7 @@
 // The file that the plan is kept in, and the spare copy that takes it when that can't be saved.
 import file_changes
 import io
+import system
 import ./saved
 import ./tree { Plan }
 
@@ -125,4 +126,19 @@ pub fn Spare.save(edit self, plan: Plan) -> Path {
 
 fn spare_path(tree_path: Path, number: Int) -> Path {
   if number == 1 { "{tree_path}.unsaved" } else { "{tree_path}.unsaved-{number}" }
+}
+
+// The spare copies in `folder`, which is the tree's, in order of number. Only their names count.
+pub fn spare_copies(tree_path: Path, folder: Path) -> List<Path> {
+  tree_name = system.decode_file_name((tree_path.name() else return []).bytes)
+  names = io.list_names(folder) catch io.Error { reason: :missing | :not_folder, .. } { return [] }
+  numbers = names.filter_map(name => spare_number(try name.strip_prefix(tree_name)))
+  numbers.sorted().map(number => spare_path(tree_path, number))
+}
+
+// The number that `spare_path` gives this ending, if there is one.
+fn spare_number(ending: Str) -> Int? {
+  if ending == ".unsaved" { return 1 }
+  number = try (try ending.strip_prefix(".unsaved-")).to_int()
+  if number > 1 and ending == ".unsaved-{number}" { number } else { none }
 }
