@@ -7,7 +7,7 @@ import unix { FakeTerminal }
 import extra/tui
 import ./cascade { Cascade }
 import ./samples { amman_text, plan_of, shape }
-import ./typing { Action, after_typing, down }
+import ./typing { Action, after_typing, down, escape }
 import ./wording
 
 fn disk_with_tree() -> FakeDisk {
@@ -702,6 +702,31 @@ test "whatever copies earlier runs have left, the next names them all, and nothi
   expect screen_words()
     .replace(" ", "")
     .contains("{copies_are}{listed}.".replace(" ", "") + "a\u{a0}add")
+}
+
+test "Alt-D and Alt-Backspace leave a form open, and Esc alone cancels it" {
+  run_as_written()
+  use_amman()
+  Stdin.after(100ms, "{down}{down}e Jr")
+  Stdin.after(300ms, "{escape}d")
+  Stdin.after(500ms, "{escape}\x7f")
+  Stdin.after(2s, escape)
+  Stdin.after(4s, "q")
+  code = main_while(() => {
+    expect last_screen().contains("Edit Omar Khalil")
+    _ = tasks.sleep(2s)
+    expect not last_screen().contains("Edit Omar") and last_screen().contains("Omar Khalil, tel")
+  })
+
+  expect code == 0 and io.read_text("office.json") == amman_text()
+}
+
+test "Alt-D with no form open removes nobody, and d alone still does" {
+  run_as_written()
+  Stdin.after(500ms, "{down}{escape}d")
+  Stdin.after(2s, "dq")
+  expect main_while(() => { expect saved_shape() == "Ann(Bo Cy(Di))" }) == 0
+  expect saved_shape() == "Ann(Cy(Di))"
 }
 
 test "it stops if the file can't be read" {
