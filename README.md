@@ -39,6 +39,13 @@ say which is newest.
 | `p` | Write all the cards to pocket-cards.txt, or to the file given with `--cards OUT` |
 | `u`, `q` | Undo, or quit |
 
+Esc cancels a form or closes a dialog. A key pressed with Alt never does, and never changes the tree.
+In a field, Alt-D and Alt-Backspace delete a word. A terminal sends Alt as Esc and then the key, so
+some keys can't be told apart. A key within 50 ms of Esc counts as Alt, and Alt-Esc counts as Esc.
+If a slow link holds back the rest of an Alt key or an arrow for longer than that, it's read as Esc
+and then plain keys. So Alt-D could then remove someone, and an arrow could act as `[`. `u` undoes
+either.
+
 A deputy, marked `★`, is called next when their caller doesn't answer, and is handed the calls that
 they can take. If the head is unreachable, the head's deputy has the news first. The cards say what
 to hand over, and a deputy's card has those calls under "AS DEPUTY". In the file, a deputy has

@@ -147,9 +147,7 @@ fn show(edit state: State) {
 // Takes over the terminal, runs the view until it ends, and then puts the terminal back.
 fn run_on_screen(edit state: State) -> ui.Ending {
   (ending, received) = terminal.full_screen(time_to_stop, screen => with ScreenIo = screen.io() {
-    // No key here uses Alt, so a quick key after Esc is a key of its own.
-    options = ui.Options { uses_alt: false }
-    ui.run(edit state, options, (edit draft, edit provider) => with ui.View = edit provider {
+    ui.run(edit state, (edit draft, edit provider) => with ui.View = edit provider {
       show(edit draft)
     })
   })

@@ -42,7 +42,7 @@ pub fn after_typing(take plan: Plan, groups: [Str]) -> (App, Text) {
   var app = App(plan), session = ui.Session.new((80, 24))
   var screen = render(edit session, edit app)
   for keys in groups {
-    session.send_keys(keys, uses_alt: false)
+    session.send_keys(keys)
     screen = render(edit session, edit app)
   }
 

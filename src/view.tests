@@ -208,7 +208,7 @@ test "u goes back through every earlier plan, one change at a time" (actions: Ac
   var plans: List<Plan> = [plan_of(office)]
   _ = render(edit session, edit app)
   for action in actions + List.filled(actions.size, Action.undo) {
-    session.send_keys(action.keys, uses_alt: false)
+    session.send_keys(action.keys)
     _ = render(edit session, edit app)
     if action is :undo {
       plans.truncate(max(plans.size - 1, 1))
@@ -292,7 +292,7 @@ fn check_screen(plan: Plan) {
   }
 
   // The head is left out, since the selected person's number is on the screen anyway.
-  session.send_keys("n", uses_alt: false)
+  session.send_keys("n")
   listed = render(edit session, edit app)
   for row in cascade.rows[1..] {
     number = if has_digits(row.person) { ", tel {row.person.phone}" } else { "  " }
@@ -312,7 +312,7 @@ test "the phone list dialog shows each person's whole name and number, in the or
 
   var app = App(plan), session = ui.Session.new((80, 60))
   _ = render(edit session, edit app)
-  session.send_keys(down.repeat(selected % draws.size) + "l", uses_alt: false)
+  session.send_keys(down.repeat(selected % draws.size) + "l")
 
   // The lines inside the dialog's frame, joined up again.
   lines = render(edit session, edit app).lines().map(line => line.char_list())
