@@ -143,6 +143,26 @@ test "those calls are still on the deputy's card" {
     """
 }
 
+// Only Ann's card hands Flo to Eve, and it lacks both lists on the way. Bo would keep that call,
+// since he could go on to Gil and Eve couldn't.
+test "so is a call that's handed over below two lists that the holder lacks" {
+  plan = plan_of("""
+    Ann
+      Bo - Arabic English
+        Cy -
+        Di * +Eve
+          Eve * -
+          Flo +Bo Arabic English
+            Gil - English
+    """)
+  printed = cut_up(sheet(make(plan)))
+  (ann, eve) = (printed[0], printed[4])
+  expect ann.instructions["1.1.1."]
+    == "Their deputy, Eve, tel 555 104 (Arabic) If they answer, ask them to make all the D steps on their card."
+  expect eve.instructions.keys() == ["D1."] and eve.instructions["D1."].starts_with("Flo, tel")
+  check_printed(plan)
+}
+
 test "a deputy who lacks their caller's list has no calls to be handed" {
   di = make(plan_of(with_deputy.replace("Bo +Di", "Bo")))[3].lines().join(" ")
   expect di.contains("You stand in for Bo. There are no calls to hand you.  Then your own calls")
