@@ -84,12 +84,28 @@ fn spare_copies() {
     terminal = Exec.stream(child, :input) else panic("it has no terminal")
     var screen = tui.Pane.new(80, 24, 0)
     wait_for(terminal, edit screen, "Phone tree")
+    if name.ends_with("-2") { wait_for(terminal, edit screen, "../office.json.unsaved.") }
     io.save("office.json", "someone else's work")
+    terminal.add("p".bytes)
+    wait_for(terminal, edit screen, "but ../office.json has changed")
     terminal.add("r".bytes)
     wait_for(terminal, edit screen, "A spare copy is in ../{name}.")
     _ = take child
     if not io.read_text("./{name}").contains("Maria") { panic("{name} isn't the tree") }
   }
+}
+
+// Nobody writes to the pipe that takes the file's place, so reading it would never end.
+fn tree_swapped_for_pipe() {
+  io.copy_file("tree.json", "piped.json")
+  child = start("{program()} piped.json")
+  terminal = Exec.stream(child, :input) else panic("it has no terminal")
+  var screen = tui.Pane.new(80, 24, 0)
+  wait_for(terminal, edit screen, "Phone tree")
+  io.remove("piped.json")
+  if not exec.wait_for_end(start("mkfifo piped.json")) is :exited(0) { panic("there's no pipe") }
+  terminal.add("p".bytes)
+  wait_for(terminal, edit screen, "but piped.json has changed")
 }
 
 const large_size = 5000
@@ -152,6 +168,7 @@ fn large_office_with_lacked_lists() {
 fn main() {
   small_office()
   spare_copies()
+  tree_swapped_for_pipe()
   large_office(1, 3 * (large_size - 1))
   large_office(large_size, 3 * (large_size - 1))
   large_office_with_deputies(2)
