@@ -699,9 +699,10 @@ test "whatever copies earlier runs have left, the next names them all, and nothi
   Stdin.stays_open = false
   _ = main()
   listed = Set.of(numbers).keys().sorted().map(number => names[number]).join(", ")
-  expect screen_words()
-    .replace(" ", "")
-    .contains("{copies_are}{listed}.".replace(" ", "") + "a\u{a0}add")
+
+  // A row may end inside a name. The hints for the keys come next.
+  expected = "{copies_are} {listed}. a\u{a0}add"
+  expect screen_words().replace(" ", "").contains(expected.replace(" ", ""))
 }
 
 test "Alt-D and Alt-Backspace leave a form open, and Esc alone cancels it" {

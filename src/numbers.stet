@@ -14,31 +14,29 @@ const visible_left_to_right = 'ː'
 
 // The number in Western digits, with direction marks only if it could be misread without them.
 pub fn for_paper(phone: Str) -> Text {
-  var text = "", word_end: Size? = none, needs_embedding = false
+  var text = "", word_end: Size? = none, has_word = false, ends_in_sign = false
   for char in phone.chars {
-    // The mark goes after a whole phrase, since one between two words would swap them.
-    if is_dialled(char) and word_end.take() is some(at) { text.insert(at, "{left_to_right}") }
-    if unicode.digit_value(char) is some(value) {
+    digit = unicode.digit_value(char)
+    if digit is not none or char is '+' | '*' | '#' {
+      // The mark goes after a whole phrase, since one between two words would swap them.
+      if word_end.take() is some(at) { text.insert(at, "{left_to_right}") }
+      ends_in_sign = digit is none
+    }
+
+    if digit is some(value) {
       text.add_int(value)
     } else {
       text.push_char(char)
-      if may_run_from_right(char) { (word_end, needs_embedding) = (text.size, true) }
+      if may_run_from_right(char) { (word_end, has_word) = (text.size, true) }
     }
   }
 
   // After an Arabic name, a sign that follows the last digit would be drawn before the first.
-  last_key = phone.char_list().last_where(char => is_dialled(char))
-  if needs_embedding or last_key is some('+' | '*' | '#') {
-    "{embed_start}{text}{embed_end}"
-  } else {
-    text
-  }
+  if has_word or ends_in_sign { "{embed_start}{text}{embed_end}" } else { text }
 }
 
 // Text that has numbers from `for_paper` in it, as it has to be on a terminal.
 pub fn for_screen(text: Str) -> Text { text.replace("{left_to_right}", "{visible_left_to_right}") }
-
-fn is_dialled(char: Char) -> Bool { unicode.is_digit(char) or char is '+' | '*' | '#' }
 
 // These are the blocks that Unicode keeps for right-to-left scripts. Their punctuation counts,
 // apart from the Arabic comma, which is laid out as a Latin one is.
