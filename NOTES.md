@@ -93,6 +93,8 @@
   other calls, it has no D steps, and says to tell the coordinator that they don't have the list.
 - A file counts as a sheet of cards if it begins with the line to cut along and then "PHONE TREE".
   The cards aren't written to a folder, a pipe or a device, nor ever under the open tree's name.
+- The tree's file is compared byte for byte, once, just after the cards are written. What the screen
+  then says of them stays until the next key, whatever happens to the file meanwhile.
 - Marks are saved with the tree. Undo goes back as far as the start of the run.
 - If a save fails, or something else has changed the file, the screen says so and the work goes on.
   The file is tried again at each change. If it still can't be saved at the end, the tree is printed

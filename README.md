@@ -15,9 +15,10 @@ a file that doesn't exist yet. Each change is saved to it at once.
 
 If a save fails, or something else has changed the file, the tree goes to a spare copy beside it,
 which the screen names: office.json.unsaved, or if that's taken, office.json.unsaved-2, and so on.
-Open it like any other tree, and delete it when you no longer need it. Until then, each run names the
-copies beside the tree as it opens, or refuses to open. It goes by their names alone, so it can't
-say which is newest.
+Open it like any other tree, and delete it when you no longer need it. Until then, each run names
+the copies beside the tree: on the screen until the first key, or in the message if the tree is
+refused. It goes by their names alone, so it can't say which is newest. A window of 80 by 24 has room
+for about 50 names.
 
 | Key | What it does |
 |-|-|
@@ -141,8 +142,8 @@ A file is also refused if it isn't one tree, in which everyone has their own id,
 has a comma, or if the head is a deputy or a list has two.
 
 ## What's only tested
-- Which language names count as the same, which names count as blank, and that any number
-  with a digit counts.
+- Which language names count as the same, which names count as blank, and that one digit is
+  enough to make a number.
 - The printed cards. A test reads the sheet and acts it out, and compares the calls and the
   promised minutes with the cascade's. Tests also check that a card says "no number" in place of a
   call, says what to do about those who are left off, and prints neither their names nor their
@@ -162,6 +163,7 @@ has a comma, or if the head is a deputy or a list has two.
 - That the cards are called ready to print only if the tree's file is as this run left it.
 - Which name a spare copy takes, and that the screen and the closing message say where it is, or
   that it couldn't be written. That the next run names every copy.
+- That no key with Alt closes a form or a dialog, or changes the tree.
 - The screen and its keys, including that it shows the times and names that were worked out. A
   script also drives the built program, with up to 5,000 people.
 
