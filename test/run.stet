@@ -106,6 +106,7 @@ fn tree_swapped_for_pipe() {
   if not exec.wait_for_end(start("mkfifo piped.json")) is :exited(0) { panic("there's no pipe") }
   terminal.add("p".bytes)
   wait_for(terminal, edit screen, "but piped.json has changed")
+  _ = take child
 }
 
 const large_size = 5000
