@@ -1,9 +1,7 @@
 # Notes
 
 ## Open questions
-- A deputy can be handed calls from a list that the caller lacks. The caller's card may no longer
-  name those people, but rule 6 needs it to hand them over. So it says "If they answer, ask them to
-  make all the D steps on their card.", which are exactly those calls. Is that wording right?
+None.
 
 ## Rules that must always hold
 1. Nobody makes two calls at once, or calls anyone before they've heard the news themselves.
