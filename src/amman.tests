@@ -1,6 +1,4 @@
 // What the coordinator sees in the example office, on the screen and on the cards.
-import codec
-import sha256
 import ./app { App }
 import ./cards
 import ./cascade { Row }
@@ -350,17 +348,17 @@ test "a head's deputy who lacks the head's list has no D steps" {
   expect not ["Huda", "Tom", "Layla"].any(name => omar.contains(name))
 }
 
-// The SHA-256 of the file that `p` would write after these keys.
-fn sheet_digest(keys: Str) -> Text {
-  plan = after_typing(amman(), [keys]).0.plan.value
-  codec.hex(sha256.sha256(cards.sheet(cards.make(plan))))
+const no_deputies_sheet: [u8] = embed "amman/sheets/no-deputies.txt"
+const lone_deputy_sheet: [u8] = embed "amman/sheets/lone-deputy.txt"
+
+// The file that `p` would write after these keys.
+fn sheet_after(keys: [Str]) -> Text {
+  cards.sheet(cards.make(after_typing(amman(), keys).0.plan.value))
 }
 
-// These are the digests of files from the last version that left nobody off a card.
 test "the cards stay as they were with no deputy, or with one who is alone on their list" {
-  expect sheet_digest("") == "8af2b74a18b485a8ff6e459910d171a2a0ce093bef5202e9693477843b9e459d"
-  expect sheet_digest(on("Idriss", "s"))
-    == "43321f25483165d5ef77084440701915ebe79b293b90d74bc9f81d6bafc1e20c"
+  expect sheet_after([]) == no_deputies_sheet.utf8_lossy()
+  expect sheet_after([on("Idriss", "s")]) == lone_deputy_sheet.utf8_lossy()
 }
 
 // The first names of the deputies, from the top down.
