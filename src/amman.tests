@@ -4,11 +4,11 @@ import ./cards
 import ./cascade { Row }
 import ./edits
 import ./people { Id }
-import ./reading { laid_out }
-import ./samples { amman, shape }
+import ./testing/text_direction { laid_out }
+import ./testing/samples { amman, shape }
 import ./saved
 import ./tree { Plan }
-import ./typing { after_typing, down, left, right, up }
+import ./testing/typing { after_typing, down, left, right, up }
 import ./wording
 
 fn row_of(app: App, name: Str) -> Row {

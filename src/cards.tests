@@ -1,5 +1,5 @@
 import ./people { Id, Language }
-import ./samples {
+import ./testing/samples {
   Draw, deep_plan, drawn_plan, drawn_with_deputies, has_digits, make_namesakes, plan_of,
 }
 import ./tree { Branch, Timing }

@@ -1,6 +1,6 @@
 import ./edits
 import ./people { Id }
-import ./samples { Draw, deep_plan, drawn_plan, drawn_with_deputies, has_digits, plan_of }
+import ./testing/samples { Draw, deep_plan, drawn_plan, drawn_with_deputies, has_digits, plan_of }
 import ./tree { Branch }
 
 // Each person, with the minute that they hear or why they don't.

@@ -1,5 +1,5 @@
 import ./people { Language }
-import ./samples { Draw, drawn_with_deputies, plan_of, shape }
+import ./testing/samples { Draw, drawn_with_deputies, plan_of, shape }
 import ./tree { Timing }
 
 const office = "Ann\n  Bo\n    Cy\n    Di\n  Ed\n    Flo"

@@ -6,8 +6,8 @@ import tasks
 import unix { FakeTerminal }
 import extra/tui
 import ./cascade { Cascade }
-import ./samples { amman_text, plan_of, shape }
-import ./typing { Action, after_typing, down, escape }
+import ./testing/samples { amman_text, plan_of, shape }
+import ./testing/typing { Action, after_typing, down, escape }
 import ./wording
 
 fn disk_with_tree() -> FakeDisk {

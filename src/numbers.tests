@@ -1,10 +1,10 @@
 // Wherever a number is shown, someone who dials what they see has to dial what was typed.
 import ./cards
 import ./people { Line, Name }
-import ./reading { laid_out }
-import ./samples { plan_of }
+import ./testing/text_direction { laid_out }
+import ./testing/samples { plan_of }
 import ./tree { Branch, Plan }
-import ./typing { after_typing }
+import ./testing/typing { after_typing }
 
 // A piece of a number, and the keys that it stands for on a phone.
 table Piece      | typed: Str | keys: Str {

@@ -1,4 +1,4 @@
-import ./samples { Draw, drawn_plan, plan_of, shape }
+import ./testing/samples { Draw, drawn_plan, plan_of, shape }
 
 fn ordered(take plan: Plan) -> Plan {
   order_calls(edit plan)

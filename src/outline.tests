@@ -1,4 +1,4 @@
-import ./samples { plan_of }
+import ./testing/samples { plan_of }
 
 test "each row has the rows on its list, and its deputy's" {
   entries = Outline(plan_of("Ann\n  Bo\n    Cy *\n    Di\n  Ed *")).entries

@@ -3,7 +3,7 @@ import sim
 import system { FakeDisk }
 import tasks
 import ./people { Id, Person }
-import ./samples { plan_of, shape }
+import ./testing/samples { plan_of, shape }
 import ./tree { Branch }
 
 with Fs, Disk, FileInfo, FileControl = FakeDisk.new()

@@ -1,5 +1,5 @@
 import ./forms { PersonForm }
-import ./samples { Draw, drawn_plan, drawn_with_deputies, shape }
+import ./testing/samples { Draw, drawn_plan, drawn_with_deputies, shape }
 
 test "a plan reads back as it was written" (draws: List<Draw>, timing: Timing) {
   plan = drawn_with_deputies(draws, timing)

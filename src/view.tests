@@ -1,8 +1,8 @@
-import ./samples {
+import ./testing/samples {
   Draw, drawn_plan, drawn_with_deputies, has_digits, make_namesakes, plan_of, shape,
 }
 import ./tree { Plan, Timing }
-import ./typing { Action, after_typing, down, escape, left, render, right, up }
+import ./testing/typing { Action, after_typing, down, escape, left, render, right, up }
 
 const office = "Ann\n  Bo\n  Cy Arabic English\n    Di English\n    Ed"
 

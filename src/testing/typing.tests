@@ -1,8 +1,8 @@
 // Types into the view for the tests. A Session runs it with no terminal.
 import extra/term_ui as ui
-import ./app { App }
-import ./tree { Plan }
-import ./view
+import ../app { App }
+import ../tree { Plan }
+import ../view
 
 pub const up = "\x1b[A"
 pub const right = "\x1b[C"

@@ -1,10 +1,10 @@
 // Trees for the tests.
 import random
-import ./people { Id, Language, Name, Person }
-import ./saved
-import ./tree { Branch, Minutes, Plan, Timing }
+import ../people { Id, Language, Name, Person }
+import ../saved
+import ../tree { Branch, Minutes, Plan, Timing }
 
-const amman_file: [u8] = embed "../examples/amman.json"
+const amman_file: [u8] = embed "../../examples/amman.json"
 
 // The file of the example office, after replacing each of these texts by hand.
 pub fn amman_text(changes: [(Str, Str)] = []) -> Text {
