@@ -1,58 +1,28 @@
-// These tests run the real main on a fake terminal. Time is simulated, so waiting takes no time.
+// These tests run the real main on a fake machine.
 import file_details
-import sockets { FakeSignals }
-import system { FakeDisk, FakeEnv, FakeLog, FakeStdin, FakeStdout }
 import tasks
-import unix { FakeTerminal }
-import extra/tui
 import ./cascade { Cascade }
 import ./testing/samples { amman_text, plan_of, shape }
 import ./testing/typing { Action, after_typing, down, escape }
 import ./wording
 
-fn disk_with_tree() -> FakeDisk {
-  var disk = FakeDisk.new()
-  disk.files["tree.json"] = saved.encode(plan_of("Ann\n  Bo\n  Cy\n    Di")).into_bytes()
-  disk
-}
-
-fn saved_shape() -> Text { shape(plan_file.open("tree.json").1) }
-
-// What the terminal showed just before the program gave it back. Only the cells that change are
-// sent, so this plays the output on an emulator.
-fn last_screen() -> Text {
-  var pane = tui.Pane.new(80, 24, 0)
-  _ = pane.push(Stdout.out.cut_bytes("\x1b[?1049l").0)
-  pane.frame(0).text()
-}
-
 const no_copy = "No spare copy could be written either"
 
-with Env = FakeEnv { vars: Map(), arguments: ["tree.json"] },
-  Fs, Disk, FileInfo, FileControl = disk_with_tree(),
-  Log = FakeLog.new(),
-  Signals = FakeSignals.new(),
-  Stdin = FakeStdin { input: [], stays_open: true },
-  Stdout, Console = FakeStdout.new(),
-  Terminal = FakeTerminal.new()
+with main
 
 test "a change is saved, q quits, and the terminal is put back" {
-  // If the q were lost, the program would rightly keep running.
   run_as_written()
-  Stdin.after(1s, "o")
-  Stdin.after(2s, "q")
-  expect main() == 0 and Terminal.mode is :normal
+  expect main_typing(["o", "q"]) == 0 and Terminal.mode is :normal
   expect saved_shape() == "Ann(Cy(Di) Bo)"
 }
 
 test "Ctrl-C isn't a success" {
   run_as_written()
-  Stdin.after(1s, "\x03")
-  expect main() == 130
+  expect main_typing(["\x03"]) == 130
 }
 
 test "the terminal is put back after SIGTERM" {
-  run_as_written()  // If the signal were lost, the program would rightly keep running.
+  run_as_written()
   Stdin.after(500ms, "o")
   Signals.after(1s, :term)
   _ = main()
@@ -79,8 +49,7 @@ test "so is one in which a language has a comma" {
   file =
     amman_text([(before_languages + `["Arabic", "English"]`, "{before_languages}[\"{language}\"]")])
   io.save("tree.json", file)
-  Stdin.after(1s, "oq")
-  expect main() == 1 and Fs.files["tree.json"] == file
+  expect main_typing(["oq"]) == 1 and Fs.files["tree.json"] == file
   expect Log.lines.any(line => line.contains("Omar Khalil") and line.contains(language))
 }
 
@@ -93,34 +62,28 @@ test "and one in which the head is a deputy, or a list has two" {
   }
 
   io.save("tree.json", file)
-  Stdin.after(1s, "oq")
-  expect main() == 1 and Fs.files["tree.json"] == file
+  expect main_typing(["oq"]) == 1 and Fs.files["tree.json"] == file
   expect Log.lines.any(line => names.all(name => line.contains(name)))
 }
 
 test "a tree that can't be saved is printed at the end" {
   run_as_written()
   Fs.free_bytes = 0
-  Stdin.after(1s, "x")
-  Stdin.after(2s, "q")
-  expect main() == 1 and saved_shape() == "Ann(Bo Cy(Di))"
+  expect main_typing(["x", "q"]) == 1 and saved_shape() == "Ann(Bo Cy(Di))"
   expect last_screen().contains("Not saved") and Stdout.out.contains(`"is_unreachable": true`)
 }
 
 test "p writes a card for everyone" {
   run_as_written()
-  Stdin.after(1s, "p")
-  Stdin.after(2s, "q")
-  expect main() == 0 and last_screen().contains("Wrote 4 cards to pocket-cards.txt")
+  expect main_typing(["p", "q"]) == 0
+    and last_screen().contains("Wrote 4 cards to pocket-cards.txt")
   expect io.read_text("pocket-cards.txt").count("PHONE TREE") == 4
 }
 
 test "the cards never overwrite the tree" {
   run_as_written()
   Env.arguments = ["tree.json", "--cards", "./tree.json"]
-  Stdin.after(1s, "p")
-  Stdin.after(2s, "q")
-  expect main() == 0 and last_screen().contains("would overwrite the tree")
+  expect main_typing(["p", "q"]) == 0 and last_screen().contains("would overwrite the tree")
   expect saved_shape() == "Ann(Bo Cy(Di))"
 }
 
@@ -129,38 +92,23 @@ test "nor do they take its name while its file is missing" {
   Env.arguments = ["tree.json", "--cards", each("tree.json", "./tree.json")]
   Stdin.after(2s, "p")
   Stdin.after(3s, "q")
-  _ = tasks.all(
-    () => main(),
-    () => {
-      _ = tasks.sleep(1s)
-      io.remove("tree.json")
-    },
-  )
-
+  _ = main_while(() => io.remove("tree.json"))
   expect not Fs.files.has("tree.json") and last_screen().contains("would overwrite the tree")
 }
 
 test "the cards are written while the tree's file is missing, if they have a name of their own" {
   run_as_written()
   Env.arguments = ["no-folder/tree.json"]
-  Stdin.after(1s, "aAnn\r\rArabic\rpq")
-  expect main() == 1 and io.read_text("pocket-cards.txt").count("PHONE TREE") == 1
-}
-
-// Presses p in the example office.
-fn print_amman_cards() {
-  io.save("tree.json", amman_text())
-  Stdin.after(1s, "p")
-  Stdin.after(2s, "q")
-  expect main() == 0
+  expect main_typing(["aAnn\r\rArabic\rpq"]) == 1
+    and io.read_text("pocket-cards.txt").count("PHONE TREE") == 1
 }
 
 test "the cards don't replace another office's tree" {
   run_as_written()
   irbid = saved.encode(plan_of("Zed"))
   io.save("irbid.json", irbid)
-  Env.arguments = ["tree.json", "--cards", "irbid.json"]
-  print_amman_cards()
+  use_amman(["--cards", "irbid.json"])
+  expect main_typing(["p", "q"]) == 0
   expect io.read_text("irbid.json") == irbid
   expect last_screen().contains("irbid.json wasn't replaced")
 }
@@ -168,7 +116,8 @@ test "the cards don't replace another office's tree" {
 test "nor a pocket-cards.txt that holds something else" {
   run_as_written()
   io.save("pocket-cards.txt", "shopping list")
-  print_amman_cards()
+  use_amman()
+  expect main_typing(["p", "q"]) == 0
   expect io.read_text("pocket-cards.txt") == "shopping list"
   expect last_screen().contains("pocket-cards.txt wasn't replaced")
 }
@@ -196,7 +145,8 @@ test "nor a file that can't be read, nor a folder" {
     file_details.chmod("pocket-cards.txt", 0o200)
   }
 
-  print_amman_cards()
+  use_amman()
+  expect main_typing(["p", "q"]) == 0
   expect last_screen().contains("pocket-cards.txt wasn't replaced")
   expect is_folder or Fs.files["pocket-cards.txt"] == zeds_sheet
 }
@@ -204,7 +154,8 @@ test "nor a file that can't be read, nor a folder" {
 test "they do replace an empty file, or any office's cards" {
   run_as_written()
   io.save("pocket-cards.txt", each("", zeds_sheet))
-  print_amman_cards()
+  use_amman()
+  expect main_typing(["p", "q"]) == 0
   expect io.read_text("pocket-cards.txt").count("PHONE TREE") == 15
 }
 
@@ -217,9 +168,7 @@ test "a file is replaced exactly if it's empty or begins as a sheet does" (
   // A sheet begins with a line to cut along and a heading, which take 55 bytes.
   held = concat([zeds_sheet.first_bytes(kept % 64), rest])
   Fs.files["pocket-cards.txt"] = held
-  Stdin.after(1s, "p")
-  Stdin.after(2s, "q")
-  expect main() == 0
+  expect main_typing(["p", "q"]) == 0
   if held.is_empty() or held.starts_with(zeds_sheet.first_bytes(55)) {
     expect io.read_text("pocket-cards.txt").count("PHONE TREE") == 4
   } else {
@@ -243,34 +192,25 @@ test "a refusal is shown whole, however long the file's name is" {
   run_as_written()
   io.make_folders("documents/field-offices/north/winter-storm-plans")
   io.save("documents/field-offices/north/winter-storm-plans/irbid-and-ramtha.json", "theirs")
-  Env.arguments = [
-    "tree.json", "--cards",
-    "documents/field-offices/north/winter-storm-plans/irbid-and-ramtha.json",
-  ]
-  print_amman_cards()
-  expect last_screen().words().list().join(" ").contains("irbid-and-ramtha.json wasn't replaced")
+  use_amman(["--cards", "documents/field-offices/north/winter-storm-plans/irbid-and-ramtha.json"])
+  expect main_typing(["p", "q"]) == 0
+  expect screen_words().contains("irbid-and-ramtha.json wasn't replaced")
 }
 
 test "it says so if the cards can't be written" {
   run_as_written()
   Fs.free_bytes = 0
-  Stdin.after(1s, "p")
-  Stdin.after(2s, "q")
-  expect main() == 0 and last_screen().contains("Can't write the cards")
+  expect main_typing(["p", "q"]) == 0 and last_screen().contains("Can't write the cards")
 }
 
 test "an undo is saved" {
   run_as_written()
-  Stdin.after(1s, "o")
-  Stdin.after(2s, "u")
-  Stdin.after(3s, "q")
-  expect main() == 0 and saved_shape() == "Ann(Bo Cy(Di))"
+  expect main_typing(["o", "u", "q"]) == 0 and saved_shape() == "Ann(Bo Cy(Di))"
 }
 
 test "deputies are still there when the tree is opened again" {
   run_as_written()
-  Stdin.after(1s, "{down}s{down}{down}sq")
-  expect main() == 0 and saved_shape() == "Ann(Bo* Cy(Di*))"
+  expect main_typing(["{down}s{down}{down}sq"]) == 0 and saved_shape() == "Ann(Bo* Cy(Di*))"
 }
 
 type Actions = List<Action> where it.size <= 12
@@ -278,12 +218,11 @@ type Actions = List<Action> where it.size <= 12
 test "the file and the cards hold the plan that was on the screen" (actions: Actions) {
   run_as_written()
   keys = actions.map(action => action.keys)
-  plan = after_typing(plan_file.open("tree.json").1, keys).0.plan.value
+  plan = after_typing(saved_plan(), keys).0.plan.value
 
   // The keys all come at once, so a save that waited for a pause or for q would be missed.
-  Stdin.after(1s, "{keys.join("")}p\x03")
-  expect main() == 130
-  expect plan_file.open("tree.json").1 == plan
+  expect main_typing(["{keys.join("")}p\x03"]) == 130
+  expect saved_plan() == plan
   if plan.head is not none {
     expect io.read_text("pocket-cards.txt") == cards.sheet(cards.make(plan))
   }
@@ -291,62 +230,28 @@ test "the file and the cards hold the plan that was on the screen" (actions: Act
 
 test "a change that someone else makes during the run is kept, and ours is printed" {
   run_as_written()
-  Stdin.after(1s, "o")
-  Stdin.after(3s, "d")
-  Stdin.after(4s, "q")
-  (code, _) = tasks.all(
-    () => main(),
-    () => {
-      _ = tasks.sleep(2s)
-      io.save("tree.json", saved.encode(plan_of("Zed")))
-    },
-  )
-
+  Stdin.after(500ms, "o")
+  Stdin.after(2s, "d")
+  Stdin.after(3s, "q")
+  code = main_while(() => io.save("tree.json", saved.encode(plan_of("Zed"))))
   expect code == 1 and saved_shape() == "Zed" and last_screen().contains("Not saved")
-  printed = Stdout.out.cut_bytes("\x1b[?1049l").1 else panic("the screen wasn't given back")
-  expect shape(saved.decode(printed[printed.find_or_end('{')..])) == "Cy(Bo Di)"
+  expect printed_shape() == "Cy(Bo Di)"
 }
 
 test "a save that failed is tried again at the end" {
   run_as_written()
   room = replace(edit Fs.free_bytes, 0)
-  Stdin.after(1s, "o")
-  Stdin.after(3s, "q")
-  (code, _) = tasks.all(
-    () => main(),
-    () => {
-      _ = tasks.sleep(2s)
-      Fs.free_bytes = room
-    },
-  )
-
+  Stdin.after(500ms, "o")
+  Stdin.after(2s, "q")
+  code = main_while(() => Fs.free_bytes = room)
   expect code == 0 and last_screen().contains("Not saved") and saved_shape() == "Ann(Cy(Di) Bo)"
-}
-
-fn spare_names() -> List<Text> {
-  Fs.files.keys().filter(name => name.contains(".unsaved")).sorted()
-}
-
-// Runs main, and meanwhile does what someone outside the program would, from a second after it
-// starts.
-fn main_while(outside: concurrent fn() fails io.Error | saved.Damaged) -> u8 {
-  (code, _) = tasks.all(
-    () => main(),
-    () => {
-      _ = tasks.sleep(1s)
-      outside()
-    },
-  )
-
-  code
 }
 
 test "work that can't be saved is in a spare copy at once, and an older copy is left alone" {
   run_as_written()
   has_older = each(false, true)
   name = if has_older { "office.json.unsaved-2" } else { "office.json.unsaved" }
-  Env.arguments = ["office.json"]
-  io.save("office.json", amman_text())
+  use_amman()
   if has_older { io.save("office.json.unsaved", amman_text()) }
 
   // Huda is last once the lists are ordered.
@@ -375,17 +280,16 @@ test "work that can't be saved is in a spare copy at once, and an older copy is 
 test "it says so if no spare copy can be written either" {
   run_as_written()
   Fs.free_bytes = 0
-  Stdin.after(1s, "o")
-  Stdin.after(2s, "q")
-  expect main() == 1 and Stdout.out.contains(`"people"`) and spare_names().is_empty()
+  expect main_typing(["o", "q"]) == 1
+    and Stdout.out.contains(`"people"`)
+    and spare_names().is_empty()
   expect last_screen().contains("Not saved") and last_screen().contains(no_copy)
   expect Log.lines.any(line => line.contains(no_copy))
 }
 
 test "a run in which no save fails makes no copy" {
   run_as_written()
-  Stdin.after(1s, "oxuq")
-  expect main() == 0 and Fs.files.keys() == ["tree.json"]
+  expect main_typing(["oxuq"]) == 0 and Fs.files.keys() == ["tree.json"]
 }
 
 // What happens outside the program before a key is pressed.
@@ -431,7 +335,7 @@ test "each change is on disk at once or the screen says so, and no other file is
 ) {
   run_as_written()
   set_time_limit(120s)
-  start = plan_file.open("tree.json").1
+  start = saved_plan()
   keys = steps.map(((_, action)) => action.keys)
   for at, typed in keys { Stdin.after(2s * (at + 1), typed) }
   Stdin.after(2s * (keys.size + 1), "\x03")
@@ -466,18 +370,10 @@ test "each change is on disk at once or the screen says so, and no other file is
   })
 }
 
-// The words on the screen, however its lines are broken.
-fn screen_words() -> Text { last_screen().words().list().join(" ") }
-
 const ready = "Wrote 15 cards to pocket-cards.txt, ready to print."
 
 const out_of_date =
   "Wrote 15 cards to pocket-cards.txt, but office.json has changed, so they may be out of date."
-
-fn use_amman() {
-  Env.arguments = ["office.json"]
-  io.save("office.json", amman_text())
-}
 
 test "the cards aren't called ready while someone else has changed or removed the tree's file" {
   run_as_written()
@@ -555,7 +451,7 @@ test "the cards are ready exactly if the tree's file is as this run left it" (
   run_as_written()
   set_time_limit(120s)
   if starts_missing { put_tree(none) }
-  start = plan_file.open("tree.json").1
+  start = saved_plan()
   keys = steps.map(((_, action)) => action.keys)
   for at, typed in keys {
     Stdin.after(4s * at + 2s, typed)
@@ -797,10 +693,5 @@ test "whatever fails, the file is whole, and short of a panic the plan is saved 
   // A panic undoes its key on the screen, but not in the file.
   if last_screen().contains("A bug stopped") or not last_screen().contains("All 4 hear") { return }
   shown = if last_screen().contains("within 6 min") { "Ann(Cy(Di) Bo)" } else { "Ann(Bo Cy(Di))" }
-  if code == 1 {
-    printed = Stdout.out.cut_bytes("\x1b[?1049l").1 else panic("the screen wasn't given back")
-    expect shape(saved.decode(printed[printed.find_or_end('{')..])) == shown
-  } else {
-    expect saved_shape() == shown
-  }
+  if code == 1 { expect printed_shape() == shown } else { expect saved_shape() == shown }
 }
