@@ -2,6 +2,7 @@
 import file_details
 import tasks
 import ./cascade { Cascade }
+import ./testing/mishaps { Mishaps, Outside, first_free_name, tree_bytes }
 import ./testing/samples { amman_text, plan_of, shape }
 import ./testing/typing { Action, after_typing, down, escape }
 import ./wording
@@ -292,43 +293,6 @@ test "a run in which no save fails makes no copy" {
   expect main_typing(["oxuq"]) == 0 and Fs.files.keys() == ["tree.json"]
 }
 
-// What happens outside the program before a key is pressed.
-type Mishap =
-  | nothing
-  | tree_edited
-  | disk_filled
-  | disk_freed
-  | copy_edited
-  | copy_removed
-  | next_name_taken
-
-// What the test knows of the files. `copy_name` is the spare copy that's still the program's own.
-data Outside { is_tree_edited: Bool = false, copy_name: Text? = none }
-
-fn first_free_name() -> Text {
-  names = List.filled_by(20, at => "tree.json.unsaved{if at == 0 { "" } else { "-{at + 1}" }}")
-  names.first_where(name => not Fs.files.has(name)) else panic("there are too many copies")
-}
-
-fn Outside.cause(edit self, mishap: Mishap) {
-  match mishap {
-    :nothing => {}
-    :tree_edited => {
-      Fs.files["tree.json"] = concat([Fs.files["tree.json"], "\n"])
-      @is_tree_edited = true
-    }
-    :disk_filled => Fs.free_bytes = 0
-    :disk_freed => Fs.free_bytes = 1_000_000
-    :copy_edited => if @copy_name.take() is some(name) {
-      Fs.files[name] = concat([Fs.files[name], "\n"])
-    }
-    :copy_removed => if @copy_name.take() is some(name) { _ = Fs.files.swap_remove(name) }
-    :next_name_taken => Fs.files[first_free_name()] = []
-  }
-}
-
-type Mishaps = List<(Mishap, Action)> where it.size <= 8
-
 test "each change is on disk at once or the screen says so, and no other file is touched" (
   starts_edited: Bool,
   steps: Mishaps,
@@ -341,27 +305,27 @@ test "each change is on disk at once or the screen says so, and no other file is
   Stdin.after(2s * (keys.size + 1), "\x03")
 
   _ = main_while(() => {
-    var outside = Outside {}, revision = 0
+    var outside = Outside(), revision = 0
     if starts_edited { outside.cause(:tree_edited) }
     for at, (mishap, _) in steps {
       outside.cause(mishap)
       var expected = copy Fs.files
       spare = outside.copy_name else first_free_name()
       is_full = Fs.free_bytes == 0
+      is_theirs = outside.has_changed_tree()
       _ = tasks.sleep(2s)
 
       app = after_typing(start, keys[..at + 1]).0
       if replace(edit revision, app.revision) != app.revision {
         screen = last_screen()
         written = saved.encode(app.plan.value).into_bytes()
-        expect screen.contains("Not saved") == (is_full or outside.is_tree_edited)
+        expect screen.contains("Not saved") == (is_full or is_theirs)
         expect screen.contains(no_copy) == is_full
-        expect screen.contains("A spare copy is in {spare}.")
-          == (outside.is_tree_edited and not is_full)
-        if not is_full and outside.is_tree_edited {
+        expect screen.contains("A spare copy is in {spare}.") == (is_theirs and not is_full)
+        if not is_full and is_theirs {
           (expected[spare], outside.copy_name) = (written, spare)
         } else if not is_full {
-          expected["tree.json"] = written
+          (expected["tree.json"], outside.own_tree) = (written, written)
         }
       }
 
@@ -429,28 +393,13 @@ test "a change of the run's own leaves the cards ready, even if the disk was too
   expect main_while(() => Fs.free_bytes = room) == 0 and screen_words().contains(ready)
 }
 
-// What happens to the tree's file before the coordinator acts.
-type Meddling = nothing | edited | emptied | removed | put_back | disk_full
-
-type Meddlings = List<(Meddling, Action)> where it.size <= 6
-
-fn tree_bytes() -> List<u8>? { Fs.files.get("tree.json") }
-
-fn put_tree(bytes: List<u8>?) {
-  if bytes is some(held) {
-    Fs.files["tree.json"] = held
-  } else {
-    _ = Fs.files.swap_remove("tree.json")
-  }
-}
-
 test "the cards are ready exactly if the tree's file is as this run left it" (
   starts_missing: Bool,
-  steps: Meddlings,
+  steps: Mishaps,
 ) {
   run_as_written()
   set_time_limit(120s)
-  if starts_missing { put_tree(none) }
+  if starts_missing { io.remove("tree.json") }
   start = saved_plan()
   keys = steps.map(((_, action)) => action.keys)
   for at, typed in keys {
@@ -460,22 +409,16 @@ test "the cards are ready exactly if the tree's file is as this run left it" (
 
   Stdin.after(4s * keys.size + 2s, "\x03")
   _ = main_while(() => {
-    var ours = tree_bytes()
-    for at, (meddling, _) in steps {
-      match meddling {
-        :nothing => {}
-        :edited => put_tree(concat([tree_bytes() else [], "\n"]))
-        :emptied => put_tree([])
-        :removed => put_tree(none)
-        :put_back => put_tree(ours)
-        :disk_full => Fs.free_bytes = 0
-      }
-
+    var outside = Outside()
+    for at, (mishap, _) in steps {
+      outside.cause(mishap)
       before = tree_bytes()
       _ = tasks.sleep(2s)
-      if tree_bytes() != before { ours = tree_bytes() }
-      Fs.free_bytes = 1_000_000
-      is_ours = tree_bytes() == ours
+      if tree_bytes() != before { outside.own_tree = tree_bytes() }
+
+      // The cards need room.
+      outside.cause(:disk_freed)
+      is_ours = not outside.has_changed_tree()
       _ = tasks.sleep(2s)
 
       plan = after_typing(start, keys[..at + 1]).0.plan.value
