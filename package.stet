@@ -3,5 +3,6 @@ stet 55 sha384:26ddffcae810c9e652173bd82c143449b901fbec22662ef3d37be99e9c436ea6b
 // All that this program may access. If its code needs more, stet check says what to add.
 limits src/main.stet
   // A spare copy goes beside the tree, in any folder, and a limit can't name the folder of an
-  // argument. The claims in src/main.stet and src/plan_file.stet say what may be written.
+  // argument. The claims in src/main.stet, and on the functions that they name, say what
+  // may be written.
   may edit anything

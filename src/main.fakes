@@ -37,6 +37,12 @@ pub fn main_typing(groups: [Str]) -> u8 {
   main()
 }
 
+// Runs main with its input closed, so that it draws its first screen and ends.
+pub fn main_with_no_keys() -> u8 {
+  Stdin.stays_open = false
+  main()
+}
+
 // Runs main, and meanwhile does what someone outside the program would, from a second after it
 // starts.
 pub fn main_while(outside: concurrent fn() fails io.Error | saved.Damaged) -> u8 {

@@ -11,8 +11,9 @@ import extra/term_ui as ui
 import ./app { App }
 import ./cards
 import ./chart
-import ./plan_file { PlanFile, Spare }
+import ./plan_file { PlanFile }
 import ./saved
+import ./spares { Spare }
 import ./view
 
 // Plans and times a calling tree, which is kept in FILE.
@@ -56,31 +57,11 @@ fn State.save(edit self) {
   @tried_revision = @app.revision
   @save_problem = none
   @file.save(@app.plan.value) catch e {
-    @save_problem = SaveProblem { why: e.unquoted(), spare_note: @save_spare() }
+    @save_problem = SaveProblem {
+      why: e.unquoted(),
+      spare_note: @spare.save_with_note(@app.plan.value),
+    }
   }
-}
-
-// Returns what to tell the user.
-fn State.save_spare(edit self) -> Text {
-  path = @spare.save(@app.plan.value) catch e {
-    return "No spare copy could be written either: {e.unquoted()}"
-  }
-
-  "A spare copy is in {spare_name(path)}."
-}
-
-fn spare_name(path: Path) -> Text { path.display().trim_prefix("./") }
-
-// What to tell the user of the copies that other runs have left, or none if there are none.
-fn spares_note(tree: cli.File) -> Text? {
-  folder: Path = "{tree.setting().parent_folder()}"
-  copies = plan_file.spare_copies(tree.path(), folder) catch e {
-    return "Can't look for spare copies: {e.unquoted()}"
-  }
-
-  if copies.is_empty() { return none }
-  names = copies.map(path => spare_name(path)).join(", ")
-  "Spare copies, which may be newer or older than this tree: {names}."
 }
 
 // Returns what to tell the user.
@@ -159,20 +140,20 @@ fn run_on_screen(edit state: State) -> ui.Ending {
 
 fn main() -> u8 {
   options = cli.read<Options>("phonetree") catch e { return cli.report(e) }
-  spares = spares_note(options.file)
+  spares_note = spares.opening_note(options.file)
   (file, plan) = plan_file.open(options.file.path()) catch e {
     why: LogLine = match e {
       io.Error(problem) => "can't read the tree: {problem}"
       saved.Damaged(damaged) => "that file isn't a phone tree: {system.unquoted_line(damaged.why)}"
     }
 
-    note = spares else return io.report(1, "phonetree: {why}")
+    note = spares_note else return io.report(1, "phonetree: {why}")
     return io.report(1, "phonetree: {why}. {system.unquoted_line(note)}")
   }
 
   cards_path: Path = if options.cards is some(out) { out.path() } else { "pocket-cards.txt" }
   var state = State { app: App(plan), spare: Spare(file), file, cards_path }
-  if spares is some(note) { state.app.notice = note }
+  if spares_note is some(note) { state.app.notice = note }
   ending = run_on_screen(edit state) catch e {
     return io.report(1, "phonetree: can't use the terminal: {e}")
   }

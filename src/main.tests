@@ -1,11 +1,9 @@
 // These tests run the real main on a fake machine.
 import file_details
 import tasks
-import ./cascade { Cascade }
 import ./testing/mishaps { Mishaps, Outside, first_free_name, tree_bytes }
 import ./testing/samples { amman_text, plan_of, shape }
 import ./testing/typing { Action, after_typing, down, escape }
-import ./wording
 
 const no_copy = "No spare copy could be written either"
 
@@ -248,36 +246,6 @@ test "a save that failed is tried again at the end" {
   expect code == 0 and last_screen().contains("Not saved") and saved_shape() == "Ann(Cy(Di) Bo)"
 }
 
-test "work that can't be saved is in a spare copy at once, and an older copy is left alone" {
-  run_as_written()
-  has_older = each(false, true)
-  name = if has_older { "office.json.unsaved-2" } else { "office.json.unsaved" }
-  use_amman()
-  if has_older { io.save("office.json.unsaved", amman_text()) }
-
-  // Huda is last once the lists are ordered.
-  Stdin.after(2s, "o")
-  Stdin.after(4s, "{down.repeat(14)}x")
-  Stdin.after(6s, "q")
-  code = main_while(() => {
-    io.save("office.json", amman_text() + "\n")
-    _ = tasks.sleep(2s)
-    expect last_screen().contains("Not saved")
-    expect last_screen().contains("A spare copy is in {name}.")
-
-    // This is what a kill would leave.
-    _ = tasks.sleep(2s)
-    expect spare_names().size == if has_older { 2 } else { 1 }
-    copied = Cascade(saved.decode(Fs.files[name]))
-    expect wording.summary(copied) == "14 of 15 hear within 15 min"
-    expect copied.unreached().map(row => row.person.name) == ["Huda Nasser"]
-  })
-
-  expect code == 1 and io.read_text("office.json") == amman_text() + "\n"
-  expect Log.lines.any(line => line.contains("A spare copy is in {name}."))
-  if has_older { expect io.read_text("office.json.unsaved") == amman_text() }
-}
-
 test "it says so if no spare copy can be written either" {
   run_as_written()
   Fs.free_bytes = 0
@@ -286,11 +254,6 @@ test "it says so if no spare copy can be written either" {
     and spare_names().is_empty()
   expect last_screen().contains("Not saved") and last_screen().contains(no_copy)
   expect Log.lines.any(line => line.contains(no_copy))
-}
-
-test "a run in which no save fails makes no copy" {
-  run_as_written()
-  expect main_typing(["oxuq"]) == 0 and Fs.files.keys() == ["tree.json"]
 }
 
 test "each change is on disk at once or the screen says so, and no other file is touched" (
@@ -428,120 +391,6 @@ test "the cards are ready exactly if the tree's file is as this run left it" (
       expect screen_words().contains("but tree.json has changed") == not is_ours
     }
   })
-}
-
-const copies_are = "Spare copies, which may be newer or older than this tree:"
-
-test "the next run names a spare copy, until the first key" {
-  run_as_written()
-  use_amman()
-  Stdin.after(2s, "aZaid\r7\rArabic\r")
-  Stdin.after(3s, "\x03")
-  expect main_while(() => io.save("office.json", amman_text() + "\n")) == 1
-  expect io.read_text("office.json.unsaved").contains("Zaid")
-
-  left = copy Fs.files
-  Stdout.out.clear()
-  Stdin.after(2s, down)
-  Stdin.after(4s, "q")
-  code = main_while(() => {
-    expect screen_words().contains("All 15 hear")
-    expect screen_words().contains("{copies_are} office.json.unsaved. ")
-    _ = tasks.sleep(2s)
-    expect screen_words().contains("Huda Nasser, tel") and not screen_words().contains("Spare")
-  })
-
-  expect code == 0 and Fs.files == left
-}
-
-test "copies are named in order of number, even if the tree is missing or refused" {
-  run_as_written()
-  use_amman()
-  for name in ["office.json.unsaved-10", "office.json.unsaved-2", "office.json.unsaved-old"] {
-    Fs.files[name] = []
-  }
-
-  Fs.files["other.json.unsaved"] = []
-  named = "{copies_are} office.json.unsaved-2, office.json.unsaved-10."
-  tree = each("there", "missing", "damaged", "locked")
-  if tree == "missing" { io.remove("office.json") }
-  if tree == "damaged" { io.save("office.json", "hello") }
-  if tree == "locked" { file_details.chmod("office.json", 0) }
-
-  Stdin.stays_open = false
-  code = main()
-  if tree == "there" or tree == "missing" {
-    expect screen_words().contains("{named} ")
-  } else {
-    expect code == 1 and Log.lines.size == 1 and Log.lines[0].ends_with(named)
-  }
-}
-
-test "with no copies, nothing is said of them" {
-  run_as_written()
-  Env.arguments = [each("tree.json", "missing.json", "no-folder/tree.json", "hello.json")]
-  io.save("hello.json", "hello")
-  Stdin.stays_open = false
-  _ = main()
-  expect not "{screen_words()}{Log.lines.join("")}".lower_ascii().contains("spare")
-}
-
-test "it says so if it can't look for copies, and opens the tree all the same" {
-  run_as_written()
-  Env.arguments = ["office/tree.json"]
-  Fs.files["office/tree.json"] = amman_text().into_bytes()
-  file_details.chmod("office", 0o300)
-  Stdin.stays_open = false
-  _ = main()
-  expect screen_words().contains("All 15 hear")
-  expect screen_words().contains("Can't look for spare copies")
-}
-
-// Endings that no run gives its copy.
-table Lookalike | ending: Str {
-  dash          | ".unsaved-"
-  word          | ".unsaved-old"
-  zero          | ".unsaved-0"
-  one           | ".unsaved-1"
-  padded        | ".unsaved-02"
-  signed        | ".unsaved--2"
-  no_dash       | ".unsaved2"
-  backup        | ".unsaved-2.bak"
-  copy_of_copy  | ".unsaved.unsaved"
-  other_tree    | "2.unsaved"
-}
-
-type CopyNumbers = List<u8> where it.size <= 6
-
-test "whatever copies earlier runs have left, the next names them all, and nothing else" (
-  taken: CopyNumbers,
-  others: List<Lookalike>,
-) {
-  run_as_written()
-  set_time_limit(120s)
-  Env.arguments = [each("tree.json", "north/عمان-2")]
-  tree = "{Env.arguments[0]}"
-  var numbers = taken.map(number => Int(number) + 1)
-  names = List.filled_by(257, at => "{tree}.unsaved{if at == 1 { "" } else { "-{at}" }}")
-  for number in numbers { Fs.files[names[number]] = [] }
-  for other in others { Fs.files["{tree}{other.ending}"] = [] }
-  Fs.files["elsewhere/{tree}.unsaved-300"] = []
-  Fs.files[tree] = amman_text().into_bytes()
-
-  // One more is left by a real run.
-  Stdin.after(2s, "x\x03")
-  expect main_while(() => Fs.files[tree] = saved.encode(plan_of("Zed")).into_bytes()) == 1
-  made = names.find_where(name => Fs.files.get(name)?.is_empty() == false) else panic("no copy")
-  numbers.push(made)
-
-  Stdout.out.clear()
-  Stdin.stays_open = false
-  _ = main()
-  listed = Set.of(numbers).keys().sorted().map(number => names[number]).join(", ")
-
-  // A row may end inside a name. The hints for the keys come next.
-  expected = "{copies_are} {listed}. a\u{a0}add"
-  expect screen_words().replace(" ", "").contains(expected.replace(" ", ""))
 }
 
 test "Alt-D and Alt-Backspace leave a form open, and Esc alone cancels it" {

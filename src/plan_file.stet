@@ -1,16 +1,15 @@
-// The file that the plan is kept in, and the spare copy that takes it when that can't be saved.
+// A file that the plan is kept in. Saving it never overwrites someone else's change.
 import file_changes
 import io
-import system
 import ./saved
 import ./tree { Plan }
 
 pub type PlanFile {
   pub readonly path: Path,
   // What the file held when it was last read or written, or none if it was missing.
-  contents: List<u8>?,
+  pub readonly contents: List<u8>?,
   // What the last save tried to write. One that failed late may have been written anyway.
-  attempted: List<u8>?,
+  pub readonly attempted: List<u8>?,
 }
 
 // A file that's missing is an empty plan, and isn't made until there's something to save.
@@ -33,6 +32,11 @@ pub fn open(path: Path) -> (PlanFile, Plan) {
   contents = file_changes.snapshot(path).bytes
   plan = if contents is some(bytes) { saved.decode(bytes) } else { Plan {} }
   (PlanFile { path, contents, attempted: contents }, plan)
+}
+
+// A file that isn't there yet. Saving it fails if anything has taken the name.
+pub fn PlanFile.missing(path: Path) -> PlanFile {
+  PlanFile { path, contents: none, attempted: none }
 }
 
 // Fails with `changed` if someone else has written the file since it was opened.
@@ -79,66 +83,3 @@ pub fn PlanFile.is_unchanged(self) -> Bool {
 }
 
 spec fn PlanFile.is_ours(self, bytes: [u8]?) -> Bool { bytes == @contents or bytes == @attempted }
-
-// `current` is the latest copy that this run has made.
-pub type Spare { tree_path: Path, current: PlanFile? = none }
-
-pub fn Spare.new(file: PlanFile) -> Spare { Spare { tree_path: file.path } }
-
-// Returns the path of the copy that now holds the plan.
-pub fn Spare.save(edit self, plan: Plan) -> Path {
-  // It only replaces its own copy. Any other file that it writes has to be missing.
-  claim before PlanFile.save(file, _) {
-    file == old @current or (file.contents is none and file.attempted is none)
-  }
-
-  claim if succeeds {
-    any PlanFile.save(file, written) returned _ { file.path == result and written == plan }
-  }
-
-  if edit @current is some(file) {
-    {
-      file.save(plan)
-      return file.path
-    } catch io.Error { reason: :changed | :denied | :is_folder | :not_file, .. } {}
-  }
-
-  var number = 0
-  loop {
-    number += 1
-    path = spare_path(@tree_path, number)
-    if io.exists(path) { continue }
-
-    var file = PlanFile { path, contents: none, attempted: none }
-    file.save(plan) catch e {
-      // Another program took the name first.
-      if e.reason is :changed { continue }
-
-      // A save that failed late has made the file all the same.
-      if io.exists(path) { @current = file }
-      fail e
-    }
-
-    @current = file
-    return path
-  }
-}
-
-fn spare_path(tree_path: Path, number: Int) -> Path {
-  if number == 1 { "{tree_path}.unsaved" } else { "{tree_path}.unsaved-{number}" }
-}
-
-// The spare copies in `folder`, which is the tree's, in order of number. Only their names count.
-pub fn spare_copies(tree_path: Path, folder: Path) -> List<Path> {
-  tree_name = system.decode_file_name((tree_path.name() else return []).bytes)
-  names = io.list_names(folder) catch io.Error { reason: :missing | :not_folder, .. } { return [] }
-  numbers = names.filter_map(name => spare_number(try name.strip_prefix(tree_name)))
-  numbers.sorted().map(number => spare_path(tree_path, number))
-}
-
-// The number that `spare_path` gives this ending, if there is one.
-fn spare_number(ending: Str) -> Int? {
-  if ending == ".unsaved" { return 1 }
-  number = try (try ending.strip_prefix(".unsaved-")).to_int()
-  if number > 1 and ending == ".unsaved-{number}" { number } else { none }
-}
