@@ -1,7 +1,7 @@
 import ./people { Id, Language }
-import ./testing/samples {
-  Draw, deep_plan, drawn_plan, drawn_with_deputies, has_digits, make_namesakes, plan_of,
-}
+import ./testing/drill { Dialed, drill }
+import ./testing/printed { Printed, cut_up, lacks_heads_list, name_and_number, told_apart }
+import ./testing/samples { Draw, deep_plan, drawn_either_way, has_digits, make_namesakes, plan_of }
 import ./tree { Branch, Timing }
 
 const office = """
@@ -174,7 +174,7 @@ test "if the head has no other calls, their deputy needs no list" {
 }
 
 test "everyone has a card, and a page breaks only between cards" (draws: List<Draw>) {
-  cards = make(if each(false, true) { drawn_with_deputies(draws) } else { drawn_plan(draws) })
+  cards = make(drawn_either_way(draws))
   pages = sheet(cards).split('\x0c').list()
   for at, draw in draws {
     number = if draw.number % 5 == 4 { "___________" } else { "555 {100 + at}" }
@@ -241,7 +241,7 @@ fn follow(
 }
 
 test "following the cards gives the calls that the screen shows" (draws: List<Draw>) {
-  plan = if each(false, true) { drawn_with_deputies(draws) } else { drawn_plan(draws) }
+  plan = drawn_either_way(draws)
   cards = make(plan)
   rows = Cascade(plan).rows
   away = Set.of(rows.filter(row => row.person.is_unreachable).map(row => row.person.id))
@@ -262,197 +262,6 @@ test "following the cards gives the calls that the screen shows" (draws: List<Dr
 }
 
 // The rest of these tests read only the printed sheet, as the staff will.
-
-// Each instruction has its label, such as "2.1." or "D1.", and its lines are joined up again.
-// `as_deputy` is what a deputy's card says before the calls that they may be handed.
-// The sentence that ends a list has the label of the missed call and then "left", as in "2.left".
-data Printed { holder: Text, incoming: Text, as_deputy: Text?, instructions: Map<Text, Text> }
-
-fn joined(lines: Str) -> Text { lines.lines().map(line => line.trim()).join(" ") }
-
-// Adds the instructions in a part of a card, and returns the words before them.
-fn read_calls(part: Str, edit instructions: Map<Text, Text>) -> Text {
-  var label = "", before = List<Str>()
-  for line in part.lines() {
-    (first, rest) = line.trim().cut(' ')
-    if first.ends_with(".") and first.trim_prefix("D").replace(".", "").to_int() is not none {
-      label = first
-      expect not instructions.has(label)
-      instructions[label] = rest else ""
-    } else if line.trim().starts_with("For any calls") {
-      // It's indented like the steps that it stands for, by three spaces for each missed call.
-      depth = (line.size - line.trim_start().size) / 3
-      label = "{label.split('.').list()[..depth].join(".")}.left"
-      expect not instructions.has(label)
-      instructions[label] = line.trim()
-    } else if label.is_empty() {
-      before.push(line)
-    } else {
-      instructions[label].add(" {line.trim()}")
-    }
-  }
-
-  before.join(" ")
-}
-
-fn read_card(text: Str) -> Printed {
-  parts = text.trim().split_text("\n\n").list()
-  var instructions = Map<Text, Text>()
-  as_deputy: Text? = if parts.size == 4 { read_calls(parts[2], edit instructions) } else { none }
-  expect parts.size == 3 or as_deputy is not none
-  expect read_calls(parts[parts.size - 1], edit instructions)
-    == if instructions.has("1.") {
-      if as_deputy is none {
-        "Then call, in this order:"
-      } else {
-        "Then your own calls, in this order:"
-      }
-    } else {
-      if as_deputy is none { "You have nobody to call." } else { "You have no calls of your own." }
-    }
-
-  Printed {
-    holder: joined(parts[0]).trim_prefix("PHONE TREE "),
-    incoming: joined(parts[1]),
-    as_deputy,
-    instructions,
-  }
-}
-
-// The labels of the instructions that are numbered after `missed`.
-fn Printed.labels(self, missed: Str) -> List<Text> {
-  var labels = List<Text>()
-  while @instructions.has("{missed}{labels.size + 1}.") {
-    labels.push("{missed}{labels.size + 1}.")
-  }
-
-  labels
-}
-
-// The labels of the calls that a deputy is asked to make.
-fn Printed.asked(self, handed: [Text]) -> List<Text> {
-  labels =
-    @labels("D").filter(label => handed.any(who => @instructions[label].starts_with("{who} (")))
-  expect labels.size == handed.size
-  labels
-}
-
-// The calls that an instruction says to hand over, or none for all the deputy's D steps, and what
-// it says after them.
-fn read_handover(text: Str) -> (List<Text>?, Text) {
-  if text.strip_prefix(" If they answer, ask them to make all the D steps on their card.")
-      is some(rest) {
-    return (none, rest)
-  }
-
-  if text.strip_prefix(" If they answer, hand over no calls.") is some(rest) { return ([], rest) }
-  listed = text.strip_prefix(" If they answer, hand over these calls, and skip them yourself: - ")
-    else return ([], text)
-  names = listed
-    .trim_suffix(" Only if no answer, call:")
-    .trim_suffix(" If no answer, tell the coordinator.")
-  (names.split_text(" - ").map(name => "{name}"), listed[names.size..])
-}
-
-fn cut_up(printed: Str) -> List<Printed> {
-  pieces = printed.replace("\x0c", "").split_text("- ".repeat(21) + "-\n").map(piece => "{piece}")
-  pieces.filter(piece => not piece.is_empty()).map(piece => read_card(piece))
-}
-
-fn name_and_number(person: Person) -> Text {
-  "{person.name}, tel {if has_digits(person) { person.phone } else { "___________" }}"
-}
-
-// Where there's no call to make, a blank number leaves no gap.
-fn told_apart(person: Person) -> Text {
-  if has_digits(person) { name_and_number(person) } else { person.name }
-}
-
-data Dialed { start: Int, end: Int, caller: Person, called: Person }
-
-// The staff act out their cards. `reported` has how the cards name those that the coordinator is
-// told about.
-data Drill {
-  cards: List<Printed>,
-  staff: List<Person>,
-  timing: Timing,
-  calls: List<Dialed> = [],
-  reported: List<Text> = [],
-}
-
-// They're asked to make the calls in `handed`, or with none, all those that they have as a deputy.
-fn Drill.hear(edit self, person: Person, minute: Int, handed: List<Text>?) {
-  card = @cards.first_where(card => card.holder == name_and_number(person)) else panic("no card")
-  first = if handed is some(names) { card.asked(names) } else { card.labels("D") }
-  _ = @go_down(person, card, first + card.labels(""), minute)
-}
-
-// Follows the instructions that have these labels, and returns when they're done.
-fn Drill.go_down(edit self, holder: Person, card: Printed, labels: [Text], start: Int) -> Int {
-  var minute = start, answered = List<Text>()
-  for label in labels {
-    var instruction = "{card.instructions[label].trim_prefix("Their deputy, ")}"
-    if instruction.cut_text(" didn't answer: ") is (condition, some(otherwise)) {
-      if answered.has(condition) { continue }
-      instruction = "{otherwise}"
-    }
-
-    if instruction.strip_suffix(". Tell the coordinator.")?.cut_text(": ")
-        is some((who, some(why))) {
-      expect @staff.any(
-        person => told_apart(person) == who and match why {
-          "no shared language" => not holder.shares_language(person)
-          else => why == "no number" and holder.shares_language(person) and not has_digits(person)
-        }
-      )
-
-      @reported.push(who)
-      continue
-    }
-
-    (who, some(rest)) = instruction.cut_text(" (") else panic("can't read {instruction}")
-    (language, some(after)) = rest.cut(')') else panic("can't read {instruction}")
-    (handed, if_no_answer) = read_handover(after)
-    called = @staff.first_where(person => name_and_number(person) == who) else panic("no {who}")
-    expect has_digits(called) and not @calls.any(call => call.called == called)
-    expect [holder, called].all(person => person.languages.any(spoken => spoken.name == language))
-
-    end = minute + if called.is_unreachable { @timing.missed } else { @timing.answered }
-    @calls.push(Dialed { start: minute, end, caller: holder, called })
-    minute = end
-    if not called.is_unreachable {
-      answered.push("Only if {called.name} ({label.trim_suffix(".")})")
-      @hear(called, minute, handed)
-    } else if if_no_answer == " Only if no answer, call:" {
-      minute = @go_down(holder, card, card.labels(label), minute)
-      if card.instructions.has("{label}left") { @reported.push(who) }
-    } else if if_no_answer == " If no answer, tell the coordinator." {
-      @reported.push(who)
-    } else {
-      expect if_no_answer == ""
-    }
-  }
-
-  minute
-}
-
-const lacks_heads_list = "tell the coordinator that you don't have their phone list."
-
-fn drill(cards: [Printed], staff: [Person], timing: Timing) -> Drill {
-  var acted = Drill { cards: copy cards, staff: copy staff, timing }
-  head = staff.first() else return acted
-  if not head.is_unreachable {
-    acted.hear(head, 0, [])
-  } else if cards.find_where(card => card.as_deputy?.contains("news comes to you") == true)
-      is some(at) {
-    if has_digits(staff[at]) and not staff[at].is_unreachable { acted.hear(staff[at], 0, none) }
-    if cards[at].as_deputy?.ends_with(lacks_heads_list) == true {
-      acted.reported.push(told_apart(head))
-    }
-  }
-
-  acted
-}
 
 // Whether the row `holder` has the number of the row `at`.
 fn may_know(rows: [Row], holder: Size, at: Size) -> Bool {
@@ -566,7 +375,7 @@ fn check_names(plan: Plan) {
 test "a card names nobody whose number its holder lacks, but a deputy or their caller" (
   draws: List<Draw>,
 ) {
-  check_names(if each(false, true) { drawn_with_deputies(draws) } else { drawn_plan(draws) })
+  check_names(drawn_either_way(draws))
 }
 
 test "nor does it in deep trees" {
@@ -586,19 +395,14 @@ test "following the printed cards gives the calls that the screen shows" (
   timing: Timing,
 ) {
   set_time_limit(120s)
-  var plan = if each(false, true) {
-    drawn_with_deputies(draws, timing)
-  } else {
-    drawn_plan(draws, timing)
-  }
-
+  var plan = drawn_either_way(draws, timing)
   if edit plan.head is some(head) { lengthen_names(edit head) }
   check_printed(plan)
 }
 
 test "they do so when everyone with a number has the same name" (draws: List<Draw>) {
   set_time_limit(120s)
-  var plan = if each(false, true) { drawn_with_deputies(draws) } else { drawn_plan(draws) }
+  var plan = drawn_either_way(draws)
   if edit plan.head is some(head) { make_namesakes(edit head, "Mohammad Ali") }
   check_printed(plan)
 }

@@ -161,6 +161,11 @@ fn draw_deputies(edit branch: Branch, draws: [Draw]) {
   }
 }
 
+// A test that calls this runs on the tree without deputies, and again with them.
+pub fn drawn_either_way(draws: [Draw], timing: Timing = Timing {}) -> Plan {
+  if each(false, true) { drawn_with_deputies(draws, timing) } else { drawn_plan(draws, timing) }
+}
+
 // Generated trees are seldom deep, with the calls possible all the way down. Most of these are.
 pub fn deep_plan(seed: Int) -> Plan {
   var rng = random.new(u64(seed))
