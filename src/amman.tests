@@ -7,6 +7,7 @@ import ./people { Id }
 import ./testing/text_direction { laid_out }
 import ./testing/samples { amman, shape }
 import ./saved
+import ./sheet
 import ./tree { Plan }
 import ./testing/typing { after_typing, down, left, right, up }
 import ./wording
@@ -353,7 +354,7 @@ const lone_deputy_sheet: [u8] = embed "amman/sheets/lone-deputy.txt"
 
 // The file that `p` would write after these keys.
 fn sheet_after(keys: [Str]) -> Text {
-  cards.sheet(cards.make(after_typing(amman(), keys).0.plan.value))
+  sheet.lay_out(cards.make(after_typing(amman(), keys).0.plan.value))
 }
 
 test "the cards stay as they were with no deputy, or with one who is alone on their list" {
@@ -408,7 +409,7 @@ fn give_omar(phone: Str) -> Text { on("Omar", "e\r\x15{phone}\r\r") }
 // The rows of those whose printed card has a line that reads like this.
 fn cards_reading(plan: Plan, text: Str) -> List<Int> {
   runs_from_right = each(false, true)
-  printed = cards.sheet(cards.make(plan)).split_text("PHONE TREE").list()[1..]
+  printed = sheet.lay_out(cards.make(plan)).split_text("PHONE TREE").list()[1..]
   var found = List<Int>()
   for at, card in printed {
     if card.lines().any(line => laid_out(line, runs_from_right).contains(text)) { found.push(at) }

@@ -12,16 +12,9 @@ import ./tree { Plan, without_marks }
 part cards_spec
 
 // At ten characters to the inch, a card is about as wide as a pocket notebook.
-const card_columns = 44
+pub const card_columns = 44
 
-// This many lines fit on A4 and on Letter paper.
-const page_lines = 60
-
-const heading = "PHONE TREE"
-const cut = "- ".repeat(card_columns / 2).trim_end() + "\n"
-
-// Sheets that were written earlier are recognized by this, so it mustn't change.
-pub const sheet_start = "{cut}{heading}\n"
+pub const heading = "PHONE TREE"
 
 // `row` is where the holder stands when everyone answers. Only a deputy has `stand_in`.
 pub data Card { row: Row, caller: Person?, steps: List<Step>, stand_in: StandIn? }
@@ -341,27 +334,4 @@ fn add_wrapped(edit lines: List<Text>, label: Str, pieces: [Text]) {
   }
 
   lines.push(line)
-}
-
-// All the cards, between lines to cut along. A form feed keeps a card from being split over two
-// pages.
-pub fn sheet(cards: [Card]) -> Text {
-  var text = cut, lines_used = 1
-  for card in cards {
-    lines = card.lines()
-    if lines_used > 1 and lines_used + lines.size + 1 > page_lines {
-      text.add("\x0c{cut}")
-      lines_used = 1
-    }
-
-    text.add("{lines.join("\n")}\n{cut}")
-    lines_used += lines.size + 1
-  }
-
-  text
-}
-
-// Whether a new sheet may take the place of a file that holds this.
-pub fn can_replace(contents: [u8]) -> Bool {
-  contents.is_empty() or contents.starts_with(sheet_start)
 }

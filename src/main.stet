@@ -13,6 +13,7 @@ import ./cards
 import ./chart
 import ./plan_file { PlanFile }
 import ./saved
+import ./sheet
 import ./spares { Spare }
 import ./view
 
@@ -72,7 +73,7 @@ fn State.print_cards(self) -> Text {
     out == @cards_path
       and (last io.is_same_file(out, @file.path) returned false)
       and (last io.is_within(out, @file.path) returned false)
-      and if seen.bytes is some(held) { held.is_empty() or held.starts_with(cards.sheet_start) }
+      and if seen.bytes is some(held) { held.is_empty() or held.starts_with(sheet.start) }
   }
 
   name = @cards_path.display()
@@ -88,7 +89,7 @@ fn State.print_cards(self) -> Text {
   }
 
   all_cards = cards.make(@app.plan.value)
-  earlier.replace_if_unchanged(@cards_path, cards.sheet(all_cards)) catch e {
+  earlier.replace_if_unchanged(@cards_path, sheet.lay_out(all_cards)) catch e {
     return "Can't write the cards: {e.unquoted()}"
   }
 
@@ -102,12 +103,12 @@ fn earlier_cards(path: Path) -> Snapshot? {
   // A first look keeps it from waiting on a pipe, or reading all of a huge file.
   if io.stat(path) is some(stat) {
     if stat.kind is not :file { return none }
-    start = io.open(path).read_exact(0, min(stat.size, cards.sheet_start.size))
-    if not cards.can_replace(try start) { return none }
+    start = io.open(path).read_exact(0, min(stat.size, sheet.start.size))
+    if not sheet.can_replace(try start) { return none }
   }
 
   seen = file_changes.snapshot(path)
-  if seen.bytes is some(held) and not cards.can_replace(held) { none } else { seen }
+  if seen.bytes is some(held) and not sheet.can_replace(held) { none } else { seen }
 }
 
 // The storm won't wait for a full disk, so the work goes on after a failed save. It's tried again

@@ -223,7 +223,7 @@ test "the file and the cards hold the plan that was on the screen" (actions: Act
   expect main_typing(["{keys.join("")}p\x03"]) == 130
   expect saved_plan() == plan
   if plan.head is not none {
-    expect io.read_text("pocket-cards.txt") == cards.sheet(cards.make(plan))
+    expect io.read_text("pocket-cards.txt") == sheet.lay_out(cards.make(plan))
   }
 }
 
@@ -386,7 +386,7 @@ test "the cards are ready exactly if the tree's file is as this run left it" (
 
       plan = after_typing(start, keys[..at + 1]).0.plan.value
       if plan.head is none { continue }
-      expect io.read_text("pocket-cards.txt") == cards.sheet(cards.make(plan))
+      expect io.read_text("pocket-cards.txt") == sheet.lay_out(cards.make(plan))
       expect screen_words().contains("ready to print") == is_ours
       expect screen_words().contains("but tree.json has changed") == not is_ours
     }

@@ -1,6 +1,7 @@
 // Wherever a number is shown, someone who dials what they see has to dial what was typed.
 import ./cards
 import ./people { Line, Name }
+import ./sheet
 import ./testing/text_direction { laid_out }
 import ./testing/samples { plan_of }
 import ./tree { Branch, Plan }
@@ -71,9 +72,9 @@ test "on every card, a number reads from the left in the order typed" (
   after: Pieces,
 ) {
   (typed, keys) = number_of(before, is_arabic, after)
-  sheet = cards.sheet(cards.make(office_with(typed)))
+  printed = sheet.lay_out(cards.make(office_with(typed)))
   for runs_from_right in [false, true] {
-    expect check_lines(sheet.lines(), keys, runs_from_right) == 17
+    expect check_lines(printed.lines(), keys, runs_from_right) == 17
   }
 }
 

@@ -28,6 +28,17 @@ pub fn plan_of(outline: Str) -> Plan {
   Plan { head: branch_at(lines, 0, none) }
 }
 
+// An outline with a mark, a language that isn't shared and a phone list that's lacked.
+pub const mixed_office = """
+  Ann Arabic English
+    Bo ! English
+      Cy +Ann English Arabic
+        Di
+      Ed French
+    Flo -
+      Gus
+  """
+
 fn indent(line: Str) -> Int { line.size - line.trim_start().size }
 
 fn branch_at(lines: [Str], at: Size, caller: Id?) -> Branch {
