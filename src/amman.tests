@@ -1,5 +1,6 @@
 // What the coordinator sees in the example office, on the screen and on the cards.
 import ./app { App }
+import ./card_text
 import ./cards
 import ./cascade { Row }
 import ./edits
@@ -28,7 +29,7 @@ fn marked(take plan: Plan, ids: [Int]) -> Plan {
 
 // Each card on one line.
 fn card_texts(plan: Plan) -> List<Text> {
-  cards.make(plan).map(card => card.lines().map(line => line.trim()).join(" "))
+  cards.make(plan).map(card => card_text.lines_of(card).map(line => line.trim()).join(" "))
 }
 
 const below_layla: List<Text> = ["Nour", "Yousef", "Dilan", "Faris", "Salma"]
@@ -287,7 +288,8 @@ test "a card names only the deputy from a list that its holder lacks" {
 test "c shows the same" {
   keys = on("Samir", "s") + note_list("Omar", "Rania")
   (app, screen) = after_typing(amman(), [keys, on("Rania", "c")])
-  expect app.mode is :showing_card(lines) and lines == cards.make(app.plan.value)[0].lines()
+  expect app.mode is :showing_card(lines)
+    and lines == card_text.lines_of(cards.make(app.plan.value)[0])
   expect screen.contains("For any calls left on Omar Khalil's list,")
 }
 

@@ -1,4 +1,5 @@
 // The state of the interface, and what the coordinator can do to it. There are no ports here.
+import ./card_text
 import ./cards
 import ./cascade { Cascade }
 import ./edits { Refusal }
@@ -180,7 +181,7 @@ pub fn App.stop_moving(edit self, moved: Id) {
 }
 
 pub fn App.show_card(edit self) {
-  @mode = :showing_card(cards.make(@plan.value)[@selected].lines())
+  @mode = :showing_card(card_text.lines_of(cards.make(@plan.value)[@selected]))
 }
 
 pub fn App.order_calls(edit self) {

@@ -1,5 +1,6 @@
 // Lays the cards out on pages, to be printed and cut up.
-import ./cards { Card, card_columns, heading }
+import ./card_text { card_columns, heading }
+import ./cards { Card }
 
 // This many lines fit on A4 and on Letter paper.
 const page_lines = 60
@@ -14,7 +15,7 @@ pub const start = "{cut}{heading}\n"
 pub fn lay_out(all_cards: [Card]) -> Text {
   var text = cut, lines_used = 1
   for card in all_cards {
-    lines = card.lines()
+    lines = card_text.lines_of(card)
     if lines_used > 1 and lines_used + lines.size + 1 > page_lines {
       text.add("\x0c{cut}")
       lines_used = 1

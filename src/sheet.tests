@@ -17,7 +17,7 @@ test "everyone has a card, and a page breaks only between cards" (draws: List<Dr
   }
 
   for card in made {
-    expect pages.any(page => page.contains(card.lines().join("\n")))
+    expect pages.any(page => page.contains(card_text.lines_of(card).join("\n")))
   }
 
   for page in pages {
@@ -205,7 +205,7 @@ test "a deputy's card has a call that's handed over below two lists that the hol
 fn check_names(plan: Plan) {
   rows = Cascade(plan).rows
   for holder, card in cards.make(plan) {
-    text = card.lines().join(" ")
+    text = card_text.lines_of(card).join(" ")
     for at, row in rows {
       if at == holder or at == rows[holder].parent or may_know(rows, holder, at) { continue }
       expect not text.contains(row.person.name)
