@@ -2,18 +2,16 @@
 //
 // Shows the calling tree that's in FILE, and saves each change to it.
 import cli
-import file_changes { Snapshot }
 import io
 import screen_io { ScreenIo }
 import system
 import terminal
 import extra/term_ui as ui
 import ./app { App }
-import ./cards
 import ./chart
 import ./plan_file { PlanFile }
 import ./saved
-import ./sheet
+import ./sheet_file
 import ./spares { Spare }
 import ./view
 
@@ -67,48 +65,13 @@ fn State.save(edit self) {
 
 // Returns what to tell the user.
 fn State.print_cards(self) -> Text {
-  // The cards replace nothing but an empty file or other cards, and never take the tree's name.
-  claim never uses files except [files.read, Snapshot.replace_if_unchanged]
-  claim before Snapshot.replace_if_unchanged(seen, out, _) {
-    out == @cards_path
-      and (last io.is_same_file(out, @file.path) returned false)
-      and (last io.is_within(out, @file.path) returned false)
-      and if seen.bytes is some(held) { held.is_empty() or held.starts_with(sheet.start) }
+  // Its claims keep the cards off the tree's file, so it has to be told the right one.
+  claim never uses files except [files.read, sheet_file.write]
+  claim before sheet_file.write(out, _, tree_file) {
+    out == @cards_path and tree_file.path == @file.path
   }
 
-  name = @cards_path.display()
-  earlier = {
-    // The first sees one file under two names, and the second works while the file is missing.
-    if io.is_same_file(@cards_path, @file.path) or io.is_within(@cards_path, @file.path) {
-      return "The cards would overwrite the tree."
-    }
-
-    earlier_cards(@cards_path) else return "{name} wasn't replaced: it isn't a sheet of cards."
-  } catch e {
-    return "{name} wasn't replaced: can't read {e.unquoted()}"
-  }
-
-  all_cards = cards.make(@app.plan.value)
-  earlier.replace_if_unchanged(@cards_path, sheet.lay_out(all_cards)) catch e {
-    return "Can't write the cards: {e.unquoted()}"
-  }
-
-  wrote = "Wrote {all_cards.size.with_noun("card", "cards")} to {name}"
-  if @file.is_unchanged() { return "{wrote}, ready to print." }
-  "{wrote}, but {@file.path.display()} has changed, so they may be out of date."
-}
-
-// What the cards' file holds, or none if that's something that they mustn't replace.
-fn earlier_cards(path: Path) -> Snapshot? {
-  // A first look keeps it from waiting on a pipe, or reading all of a huge file.
-  if io.stat(path) is some(stat) {
-    if stat.kind is not :file { return none }
-    start = io.open(path).read_exact(0, min(stat.size, sheet.start.size))
-    if not sheet.can_replace(try start) { return none }
-  }
-
-  seen = file_changes.snapshot(path)
-  if seen.bytes is some(held) and not sheet.can_replace(held) { none } else { seen }
+  sheet_file.write(@cards_path, @app.plan.value, @file)
 }
 
 // The storm won't wait for a full disk, so the work goes on after a failed save. It's tried again

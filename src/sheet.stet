@@ -27,6 +27,3 @@ pub fn lay_out(all_cards: [Card]) -> Text {
 
   text
 }
-
-// Whether a new sheet may take the place of a file that holds this.
-pub fn can_replace(contents: [u8]) -> Bool { contents.is_empty() or contents.starts_with(start) }
