@@ -2,18 +2,9 @@
 // writes.
 import exec
 import io
-import net
 import settings
 import tasks
 import extra/tui
-
-// Plays the program's output on `screen`, which is a terminal emulator, until that shows `text`.
-fn wait_for(terminal: net.Conn, edit screen: tui.Pane, text: Str) {
-  while not screen.frame(0).text().contains(text) {
-    output = tasks.limit_waits(60s, () => terminal.next()) catch _ { none }
-    _ = screen.push(output else panic("it didn't show {text}, but {screen.frame(0).text()}"))
-  }
-}
 
 fn program() -> exec.Command { settings.program("PROGRAM") else panic("PROGRAM isn't set") }
 
@@ -32,22 +23,50 @@ fn start(command: exec.Command, folder: Path = ".") -> exec.Child {
   child
 }
 
+// The program on its terminal. `screen` is an emulator that plays its output. Dropping this kills
+// the program.
+data Run { child: exec.Child, screen: tui.Pane }
+
+// Starts the program, and waits for its first screen.
+fn Run.new(command: exec.Command, folder: Path = ".") -> Run {
+  var run = Run { child: start(command, folder), screen: tui.Pane.new(80, 24, 0) }
+  run.wait_for("Phone tree")
+  run
+}
+
+fn Run.send(self, keys: Str) {
+  terminal = Exec.stream(@child, :input) else panic("it has no terminal")
+  terminal.add(keys.bytes)
+}
+
+// Returns none once the program has ended.
+fn Run.next_output(self) -> List<u8>? {
+  terminal = Exec.stream(@child, :input) else panic("it has no terminal")
+  tasks.limit_waits(60s, () => terminal.next())
+}
+
+fn Run.wait_for(edit self, text: Str) {
+  while not @screen.frame(0).text().contains(text) {
+    output = @next_output() catch _ { none }
+    _ = @screen.push(output else panic("it didn't show {text}, but {@screen.frame(0).text()}"))
+  }
+}
+
+// Types the keys, and waits until the screen shows `expected`.
+fn Run.press(edit self, keys: Str, expected: Str) {
+  @send(keys)
+  @wait_for(expected)
+}
+
 // Runs the program on tree.json. Each step is some keys, and what the screen then has to show.
 fn play(steps: [(Str, Str)]) {
-  child = start("{program()} tree.json")
-  terminal = Exec.stream(child, :input) else panic("it has no terminal")
-  var screen = tui.Pane.new(80, 24, 0)
-  wait_for(terminal, edit screen, "Phone tree")
-  for (keys, expected) in steps {
-    terminal.add(keys.bytes)
-    wait_for(terminal, edit screen, expected)
-  }
-
-  terminal.add("q".bytes)
+  var run = Run("{program()} tree.json")
+  for (keys, expected) in steps { run.press(keys, expected) }
+  run.send("q")
 
   // Read to the end, since it can't end while the terminal's buffer is full.
-  while tasks.limit_waits(60s, () => terminal.next()) is not none {}
-  if not exec.wait_for_end(child) is :exited(0) { panic("it didn't end cleanly") }
+  while run.next_output() is not none {}
+  if not exec.wait_for_end(run.child) is :exited(0) { panic("it didn't end cleanly") }
 }
 
 fn check_cards(expected: Int) {
@@ -80,17 +99,12 @@ fn spare_copies() {
   io.make_folders("elsewhere")
   for name in ["office.json.unsaved", "office.json.unsaved-2"] {
     io.copy_file("tree.json", "office.json")
-    child = start("{program()} ../office.json", "elsewhere")
-    terminal = Exec.stream(child, :input) else panic("it has no terminal")
-    var screen = tui.Pane.new(80, 24, 0)
-    wait_for(terminal, edit screen, "Phone tree")
-    if name.ends_with("-2") { wait_for(terminal, edit screen, "../office.json.unsaved.") }
+    var run = Run("{program()} ../office.json", "elsewhere")
+    if name.ends_with("-2") { run.wait_for("../office.json.unsaved.") }
     io.save("office.json", "someone else's work")
-    terminal.add("p".bytes)
-    wait_for(terminal, edit screen, "but ../office.json has changed")
-    terminal.add("r".bytes)
-    wait_for(terminal, edit screen, "A spare copy is in ../{name}.")
-    _ = take child
+    run.press("p", "but ../office.json has changed")
+    run.press("r", "A spare copy is in ../{name}.")
+    _ = take run
     if not io.read_text("./{name}").contains("Maria") { panic("{name} isn't the tree") }
   }
 }
@@ -98,15 +112,11 @@ fn spare_copies() {
 // Nobody writes to the pipe that takes the file's place, so reading it would never end.
 fn tree_swapped_for_pipe() {
   io.copy_file("tree.json", "piped.json")
-  child = start("{program()} piped.json")
-  terminal = Exec.stream(child, :input) else panic("it has no terminal")
-  var screen = tui.Pane.new(80, 24, 0)
-  wait_for(terminal, edit screen, "Phone tree")
+  var run = Run("{program()} piped.json")
   io.remove("piped.json")
   if not exec.wait_for_end(start("mkfifo piped.json")) is :exited(0) { panic("there's no pipe") }
-  terminal.add("p".bytes)
-  wait_for(terminal, edit screen, "but piped.json has changed")
-  _ = take child
+  run.press("p", "but piped.json has changed")
+  _ = take run
 }
 
 const large_size = 5000
