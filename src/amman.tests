@@ -3,8 +3,6 @@ import ./app { App }
 import ./card_text
 import ./cards
 import ./cascade { Row }
-import ./edits
-import ./people { Id }
 import ./testing/text_direction { laid_out }
 import ./testing/samples { amman, shape }
 import ./saved
@@ -22,11 +20,6 @@ fn hears(app: App, name: Str) -> Text {
   wording.brief_outcome(app.cascade.value, row_of(app, name))
 }
 
-fn marked(take plan: Plan, ids: [Int]) -> Plan {
-  for id in ids { edits.toggle_unreachable(edit plan, Id(id)) }
-  plan
-}
-
 // Each card on one line.
 fn card_texts(plan: Plan) -> List<Text> {
   cards.make(plan).map(card => card_text.lines_of(card).map(line => line.trim()).join(" "))
@@ -36,7 +29,7 @@ const below_layla: List<Text> = ["Nour", "Yousef", "Dilan", "Faris", "Salma"]
 
 test "someone with no number isn't called, and nobody inherits their list" {
   plan = amman([("06 555 0110", each("", "   ", "\u{200b}"))])
-  (app, screen) = after_typing(marked(plan, if each(false, true) { [10] } else { [] }), [])
+  (app, screen) = after_typing(plan, [on("Layla", each("", "x"))])
   expect screen.contains("9 of 15 hear within 15 min")
   expect screen.contains("Not reached (6): Layla Mansour, Nour Saleh, Yousef Darwish")
   expect hears(app, "Layla") == "no number"
@@ -44,7 +37,7 @@ test "someone with no number isn't called, and nobody inherits their list" {
 }
 
 test "erasing a number in the form does the same, and n says why" {
-  screen = after_typing(amman(), [down.repeat(9), "e\r\x15\r\r", "n"]).1
+  screen = after_typing(amman(), [on("Layla", "e\r\x15\r\r"), "n"]).1
   expect screen.contains("9 of 15 hear within 15 min")
   expect screen.contains("Has no number, so Rania Haddad can't call.")
   expect not screen.contains("Layla Mansour, tel")
@@ -75,20 +68,23 @@ test "automatic ordering allows for a blank number" {
 }
 
 test "an inherited call to a blank number takes no time" {
-  (app, screen) = after_typing(marked(amman([("06 555 0111", "")]), [10]), [])
+  (app, screen) = after_typing(amman([("06 555 0111", "")]), [on("Layla", "x")])
   expect row_of(app, "Layla").outcome is :called(call) and (call.start, call.end) == (9, 10)
   expect hears(app, "Nour") == "no number" and hears(app, "Yousef") == "13 min from Rania Haddad"
   expect screen.contains("13 of 15 hear within 22 min")
 }
 
 test "no number gives way to no shared language, and comes before no phone list" {
-  expect hears(App(marked(amman([("06 555 0113", "")]), [12])), "Dilan") == "no shared language"
-  expect hears(App(marked(amman([("06 555 0105", "")]), [3, 4])), "Idriss") == "no number"
+  (one_away, _) = after_typing(amman([("06 555 0113", "")]), [on("Yousef", "x")])
+  expect hears(one_away, "Dilan") == "no shared language"
+
+  (two_away, _) = after_typing(amman([("06 555 0105", "")]), [on("Omar", "x"), on("Claire", "x")])
+  expect hears(two_away, "Idriss") == "no number"
 }
 
 test "namesakes are told apart by their numbers in the phone list dialog" {
   plan = amman([("Layla Mansour", "Mohammad Ali"), ("Yousef Darwish", "Mohammad Ali")])
-  screen = after_typing(plan, [down.repeat(13), "l"]).1
+  screen = after_typing(plan, [on("Faris", "l")]).1
   choices = screen.lines().filter(line => line.contains("[x] ") or line.contains("│ [ ] "))
   expect choices[0].contains("[x] Mohammad Ali, tel 06 555 0112 ")
   expect choices[1].contains("[ ] Mohammad Ali, tel 06 555 0110 ")
@@ -102,7 +98,7 @@ test "and on a card's line for someone who shares no language" {
 }
 
 test "a comma that's typed in the form still separates two languages" {
-  (app, _) = after_typing(amman(), [down, "e\r\r\x15Arabic{each(",", "،")} English\r"])
+  (app, _) = after_typing(amman(), [on("Huda", "e\r\r\x15Arabic{each(",", "،")} English\r")])
   expect row_of(app, "Huda").person.languages.map(language => language.name)
     == ["Arabic", "English"]
 }
@@ -220,13 +216,10 @@ test "a deputy is handed a call that the caller couldn't make" {
     == "Layla 16-19, Faris 19-22, Faris 22-25"
 }
 
-fn cards_with_deputies() -> List<Text> {
-  keys = [on("Omar", "s"), on("Idriss", "s"), on("Yousef", "s")]
-  card_texts(after_typing(amman(), keys).0.plan.value)
-}
+fn name_three_deputies() -> Text { on("Omar", "s") + on("Idriss", "s") + on("Yousef", "s") }
 
 test "the head's card goes to a deputy first, and says what to hand over" {
-  rania = cards_with_deputies()[0]
+  rania = cards_after([name_three_deputies()])[0]
   expect rania.contains(
     [
       "4. Layla Mansour, tel 06 555 0110 (Arabic) Only if no answer, call:",
@@ -242,7 +235,7 @@ test "the head's card goes to a deputy first, and says what to hand over" {
 }
 
 test "a deputy's card gives the calls that they may be handed, apart from their own" {
-  texts = cards_with_deputies()
+  texts = cards_after([name_three_deputies()])
   expect texts[11].contains(
     [
       "AS DEPUTY You stand in for Layla Mansour. You may be handed some of these calls.",
@@ -254,7 +247,7 @@ test "a deputy's card gives the calls that they may be handed, apart from their 
 }
 
 test "the head's deputy has the head's list, and only a deputy's number from a list that they lack" {
-  omar = cards_with_deputies()[2]
+  omar = cards_after([name_three_deputies()])[2]
   expect omar.contains("You stand in for Rania Haddad. If the news comes to you in their place")
   expect omar.contains("D1. Huda Nasser, tel 06 555 0102")
     and omar.contains("D2. Tom Okello, tel 06 555 0107")
@@ -264,7 +257,10 @@ test "the head's deputy has the head's list, and only a deputy's number from a l
   expect not omar.contains("Nour") and not omar.contains("06 555 0111")
 }
 
-fn cards_after(keys: [Str]) -> List<Text> { card_texts(after_typing(amman(), keys).0.plan.value) }
+// The example office, after these keys.
+fn plan_after(keys: [Str]) -> Plan { after_typing(amman(), keys).0.plan.value }
+
+fn cards_after(keys: [Str]) -> List<Text> { card_texts(plan_after(keys)) }
 
 fn calls_left(name: Str) -> Text { "For any calls left on {name}'s list, tell the coordinator." }
 
@@ -355,9 +351,7 @@ const no_deputies_sheet: [u8] = embed "amman/sheets/no-deputies.txt"
 const lone_deputy_sheet: [u8] = embed "amman/sheets/lone-deputy.txt"
 
 // The file that `p` would write after these keys.
-fn sheet_after(keys: [Str]) -> Text {
-  sheet.lay_out(cards.make(after_typing(amman(), keys).0.plan.value))
-}
+fn sheet_after(keys: [Str]) -> Text { sheet.lay_out(cards.make(plan_after(keys))) }
 
 test "the cards stay as they were with no deputy, or with one who is alone on their list" {
   expect sheet_after([]) == no_deputies_sheet.utf8_lossy()
@@ -374,7 +368,7 @@ fn deputies(app: App) -> Text {
 
 // The state and the screen after these keys, with Layla and Yousef as deputies. One undo goes back.
 fn rearranged(keys: Str) -> (App, Text) {
-  start = after_typing(amman(), [on("Layla", "s"), on("Yousef", "s")]).0.plan.value
+  start = plan_after([on("Layla", "s"), on("Yousef", "s")])
   expect after_typing(start, [keys, "u"]).0.plan.value == start
   after_typing(start, [keys])
 }
@@ -445,7 +439,7 @@ test "so does one that follows an Arabic word" {
 }
 
 test "and each of two numbers with an Arabic word between them" {
-  plan = after_typing(amman(), [give_omar("06 555 0103 أو 079 555 0199")]).0.plan.value
+  plan = plan_after([give_omar("06 555 0103 أو 079 555 0199")])
   expect cards_reading(plan, "06 555 0103 {laid_out("أو")} 079 555 0199") == have_omars_number
 }
 
