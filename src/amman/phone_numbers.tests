@@ -90,6 +90,11 @@ test "one digit is enough, in any script" {
   expect screen.contains("All 15 hear within 27 min")
 }
 
+test "a sign or a Chinese character for a number isn't a digit" {
+  screen = after_typing(amman(), [give_omar(each("²", "①", "七"))]).1
+  expect screen.contains("11 of 15 hear within 24 min")
+}
+
 test "a head's deputy whose number has no digit doesn't have the news" {
   screen = after_typing(amman(), [give_omar("n/a"), "s", on("Rania", "x")]).1
   expect screen.contains("Nobody hears")

@@ -1,5 +1,6 @@
 // Types into the view for the tests. A Session runs it with no terminal.
 import extra/term_ui as ui
+import extra/tui
 import ../app { App }
 import ../tree { Plan }
 import ../view
@@ -32,9 +33,12 @@ pub table Action  | keys: Str {
   undo            | "u"
 }
 
+pub fn render_frame(edit session: ui.Session, edit app: App) -> tui.Frame {
+  session.render((edit provider) => with ui.View = edit provider { view.show(edit app) })
+}
+
 pub fn render(edit session: ui.Session, edit app: App) -> Text {
-  frame = session.render((edit provider) => with ui.View = edit provider { view.show(edit app) })
-  frame.text().replace("\u{a0}", " ")
+  render_frame(edit session, edit app).text().replace("\u{a0}", " ")
 }
 
 // Returns the state and the screen after each group of keys has been typed.
