@@ -4,7 +4,7 @@ import io
 import tasks
 import ./main { last_screen, main_while, saved_shape, use_amman }
 import ./testing/samples { amman_text }
-import ./testing/typing { down, escape }
+import ./testing/typing { down, escape, home }
 
 with main
 
@@ -23,6 +23,30 @@ test "Alt-D and Alt-Backspace leave a form open, and Esc alone cancels it" {
   })
 
   expect code == 0 and io.read_text("office.json") == amman_text()
+}
+
+// What the open form has as the person's name.
+fn name_field() -> Text {
+  rest = last_screen().cut_text("│ Name ").1 else panic("no form is open")
+  rest.cut_text("│").0.trim()
+}
+
+test "Alt-Backspace deletes the word before the cursor, and Alt-D the one after it" {
+  run_as_written()
+  use_amman()
+  Stdin.after(500ms, "{down}{down}\r")
+  Stdin.after(2s, "{escape}\x7f")
+  Stdin.after(4s, "{home}{escape}d")
+  Stdin.after(6s, "\x03")
+  _ = main_while(() => {
+    expect name_field() == "Omar Khalil"
+    _ = tasks.sleep(2s)
+    expect name_field() == "Omar"
+    _ = tasks.sleep(2s)
+    expect name_field() == "" and last_screen().contains("Edit Omar Khalil")
+  })
+
+  expect io.read_text("office.json") == amman_text()
 }
 
 test "Alt-D with no form open removes nobody, and d alone still does" {

@@ -78,6 +78,33 @@ test "and one in which the head is a deputy, or a list has two" {
 
 // Saving.
 
+test "a new tree is typed into a file that doesn't exist yet" {
+  run_as_written()
+  Env.arguments = ["new.json"]
+  Stdin.after(500ms, "a")
+  Stdin.after(2s, "Ann\r1\rArabic\r")
+  Stdin.after(4s, "p")
+  Stdin.after(6s, "aBo\r2\rFrench\r")
+  Stdin.after(8s, "q")
+  code = main_while(() => {
+    expect screen_words().contains("Who has the news first?")
+
+    _ = tasks.sleep(2s)
+    expect screen_words().contains("1 person, with nobody to call yet")
+    expect screen_words().contains("Has the news first.")
+
+    _ = tasks.sleep(2s)
+    expect screen_words().contains("Wrote 1 card to pocket-cards.txt, ready to print.")
+
+    // Only the selected person's number is shown.
+    _ = tasks.sleep(2s)
+    expect screen_words().contains("1 of 2 hears within 0 min")
+    expect screen_words().contains("Ann, tel 1 Arabic Has the news first.")
+  })
+
+  expect code == 0 and shape(plan_file.open("new.json").1) == "Ann(Bo)"
+}
+
 test "an undo is saved" {
   run_as_written()
   expect main_typing(["o", "u", "q"]) == 0 and saved_shape() == "Ann(Bo Cy(Di))"

@@ -48,6 +48,32 @@ test "work that can't be saved is in a spare copy at once, and an older copy is 
   if has_older { expect io.read_text("office.json.unsaved") == amman_text() }
 }
 
+fn marked_in(path: Path) -> Text {
+  rows = Cascade(plan_file.open(path).1).rows
+  rows.filter(row => row.person.is_unreachable).map(row => row.person.name).join(", ")
+}
+
+test "once the tree's file is put back, saves go to it again and the copy stays as it was" {
+  run_as_written()
+  use_amman()
+  Stdin.after(2s, "{down}x")
+  Stdin.after(4s, "{down}x")
+  Stdin.after(6s, "q")
+  code = main_while(() => {
+    io.save("office.json", amman_text() + "\n")
+    _ = tasks.sleep(2s)
+    expect last_screen().contains("Not saved")
+    expect last_screen().contains("A spare copy is in office.json.unsaved.")
+
+    io.save("office.json", amman_text())
+    _ = tasks.sleep(2s)
+    expect not last_screen().contains("Not saved")
+  })
+
+  expect code == 0 and marked_in("office.json") == "Huda Nasser, Omar Khalil"
+  expect marked_in("office.json.unsaved") == "Huda Nasser"
+}
+
 test "a run in which no save fails makes no copy" {
   run_as_written()
   expect main_typing(["oxuq"]) == 0 and Fs.files.keys() == ["tree.json"]

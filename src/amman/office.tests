@@ -5,7 +5,7 @@ import ../card_text
 import ../cards
 import ../cascade { Row }
 import ../testing/samples { amman }
-import ../testing/typing { after_typing, down }
+import ../testing/typing { after_typing, down, home }
 import ../tree { Plan }
 import ../wording
 
@@ -13,7 +13,7 @@ import ../wording
 pub fn on(name: Str, keys: Str) -> Text {
   at = App(amman()).cascade.rows.find_where(row => row.person.name.starts_with(name))
     else panic("no {name}")
-  "\x1b[H{down.repeat(at)}{keys}"
+  "{home}{down.repeat(at)}{keys}"
 }
 
 // The keys that give `holder` the phone list of `owner`, or take it back.

@@ -9,6 +9,7 @@ pub const up = "\x1b[A"
 pub const right = "\x1b[C"
 pub const left = "\x1b[D"
 pub const down = "\x1b[B"
+pub const home = "\x1b[H"
 pub const escape = "\x1b"
 
 // The keys for each thing that the coordinator can do. They end with no dialog open.
