@@ -1,6 +1,6 @@
 // A pocket card in words, wrapped to its width.
 import extra/tui
-import ./cards { Card, StandIn, Step }
+import ./cards { Card, Handover, StandIn, Step }
 import ./numbers
 import ./people { Person }
 
@@ -20,12 +20,15 @@ pub fn lines_of(card: Card) -> List<Text> {
     caller = card.caller else panic("a deputy is on someone's list")
     duty = standing_in(card.row.parent == 0, stand_in)
     add_wrapped(edit lines, "", words("You stand in for {caller.name}. {duty}"))
-    if stand_in is :calls(steps) { add_steps(edit lines, steps, "D") }
+    if stand_in is :calls(steps) {
+      for place, step in steps { add_step(edit lines, step, Label { number: "D{place + 1}" }) }
+    }
+
     lines.push("")
   }
 
   lines.push(own_calls(card.stand_in is not none, not card.steps.is_empty()))
-  add_steps(edit lines, card.steps)
+  for place, step in card.steps { add_step(edit lines, step, Label { number: "{place + 1}" }) }
   lines
 }
 
@@ -52,74 +55,94 @@ fn incoming_call(card: Card) -> List<Text> {
   words("If everyone answers, you'll hear by minute {minute} from") + contact(caller)
 }
 
+// A step's number, such as 2 or D1, and how far it's indented.
+data Label { number: Text, indent: Size = 0 }
+
 // An inherited call is numbered after the one that was missed, as in 2.1.
-fn add_steps(
-  edit lines: List<Text>,
-  steps: [Step],
-  missed: Str = "",
-  indent: Size = 0,
-  hands_over_unnamed: Bool = false,
-) {
-  for at, step in steps {
-    number = "{missed}{at + 1}."
-    label = "{" ".repeat(indent)}{number} "
-    under = " ".repeat(label.size)
-    lead = words(match step.role {
-      :ordinary => ""
-      :deputy => "Their deputy,"
-      :handed_over => "Only if {steps[0].person.name} ({missed}1) didn't answer:"
-    })
+fn Label.inherited(self, place: Size) -> Label {
+  Label { number: "{@number}.{place + 1}", indent: @indent + 3 }
+}
 
-    language = step.language else {
-      add_wrapped(edit lines, label, lead + skipped_call(step, "no shared language"))
-      continue
-    }
+fn Label.text(self) -> Text { "{" ".repeat(@indent)}{@number}. " }
 
-    if not step.person.has_number() {
-      add_wrapped(edit lines, label, lead + skipped_call(step, "no number"))
-      continue
-    }
+// The spaces that line a sentence up with the step's first word.
+fn Label.margin(self) -> Text { " ".repeat(@indent + @number.size + 2) }
 
-    add_wrapped(edit lines, label, lead + contact(step.person) + words("({language})"))
-    if step.role is :deputy { add_handover(edit lines, under, steps, hands_over_unnamed) }
-    match step.if_no_answer {
-      :carry_on => {}
-      :take_over(inherited) => {
-        add_wrapped(edit lines, under, words("Only if no answer, call:"))
-        add_steps(edit lines, inherited, number, indent + 3)
-      }
-      :deputy_only(inherited, handed) => {
-        add_wrapped(edit lines, under, words("Only if no answer, call:"))
-        add_steps(edit lines, inherited, number, indent + 3, not handed.is_empty())
-        left = "For any calls left on {step.person.name}'s list, tell the coordinator."
-        add_wrapped(edit lines, " ".repeat(indent + 3), words(left))
-      }
-      :no_phone_list => add_wrapped(edit lines, under, words("If no answer, tell the coordinator."))
+// `lead` comes before the person's name.
+fn add_step(edit lines: List<Text>, step: Step, label: Label, lead: Str = "") {
+  if add_call(edit lines, step, label, lead) { add_fallback(edit lines, step, label) }
+}
+
+// Says whom to call and in what language, or why they can't be called. Returns whether they can.
+fn add_call(edit lines: List<Text>, step: Step, label: Label, lead: Str) -> Bool {
+  (pieces, is_possible) = match step.language {
+    none => (skipped_call(step, "no shared language"), false)
+    some(_) if not step.person.has_number() => (skipped_call(step, "no number"), false)
+    some(language) => (contact(step.person) + words("({language})"), true)
+  }
+
+  add_wrapped(edit lines, label.text(), words(lead) + pieces)
+  is_possible
+}
+
+fn add_fallback(edit lines: List<Text>, step: Step, label: Label) {
+  match step.if_no_answer {
+    :carry_on => {}
+    :take_over(inherited) => {
+      add_sentence(edit lines, label, "Only if no answer, call:")
+      for place, next in inherited { add_step(edit lines, next, label.inherited(place)) }
     }
+    :call_deputy(handover) => {
+      add_sentence(edit lines, label, "Only if no answer, call:")
+      add_handover(edit lines, handover, step.person, label)
+    }
+    :no_phone_list => add_sentence(edit lines, label, "If no answer, tell the coordinator.")
   }
 }
 
-// What to do if the deputy, who is the first of these steps, answers.
-fn add_handover(edit lines: List<Text>, under: Str, steps: [Step], hands_over_unnamed: Bool) {
+// The steps for the list of `missing`, whose own step has the label `missed`.
+fn add_handover(edit lines: List<Text>, handover: Handover, missing: Person, missed: Label) {
+  deputy = handover.deputy
+  first = missed.inherited(0)
+  handed = Set.of(handover.handed)
+  if add_call(edit lines, deputy, first, "Their deputy,") {
+    add_request(edit lines, first, handed, handover.others)
+    add_fallback(edit lines, deputy, first)
+  }
+
+  others = handover.others else {
+    left = "For any calls left on {missing.name}'s list, tell the coordinator."
+    return add_wrapped(edit lines, " ".repeat(first.indent), words(left))
+  }
+
+  condition = "Only if {deputy.person.name} ({first.number}) didn't answer:"
+  for place, step in others {
+    lead: Str = if handed.has(step.at) { condition } else { "" }
+    add_step(edit lines, step, missed.inherited(place + 1), lead)
+  }
+}
+
+// What to ask of a deputy who answers. Their step has this label.
+fn add_request(edit lines: List<Text>, label: Label, handed: Set<Size>, others: [Step]?) {
+  if handed.is_empty() {
+    return add_sentence(edit lines, label, "If they answer, hand over no calls.")
+  }
+
   // Someone who lacks the list hands over every call on it that the deputy can make. No card hands
   // over more, so those are just the deputy's D steps.
-  if hands_over_unnamed {
+  steps = others else {
     request = "If they answer, ask them to make all the D steps on their card."
-    return add_wrapped(edit lines, under, words(request))
+    return add_sentence(edit lines, label, request)
   }
 
-  if not steps.any(step => step.role is :handed_over) {
-    return add_wrapped(edit lines, under, words("If they answer, hand over no calls."))
-  }
-
-  add_wrapped(
-    edit lines,
-    under,
-    words("If they answer, hand over these calls, and skip them yourself:"),
-  )
+  add_sentence(edit lines, label, "If they answer, hand over these calls, and skip them yourself:")
   for step in steps {
-    if step.role is :handed_over { add_wrapped(edit lines, "{under}- ", named(step)) }
+    if handed.has(step.at) { add_wrapped(edit lines, "{label.margin()}- ", named(step)) }
   }
+}
+
+fn add_sentence(edit lines: List<Text>, label: Label, sentence: Str) {
+  add_wrapped(edit lines, label.margin(), words(sentence))
 }
 
 // The number tells which of two namesakes is meant.

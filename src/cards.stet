@@ -5,7 +5,7 @@ import ./cascade { Cascade, Row }
 import ./edits
 import ./handover { is_handed_over, knows_number }
 import ./outline { Entry, Outline }
-import ./people { Id, Person, can_call, can_talk }
+import ./people { Person, can_call, can_talk }
 import ./tree { Plan, without_marks }
 
 part cards_spec
@@ -18,21 +18,24 @@ pub type StandIn =
   | no_phone_list      // There are others on that list, but they lack it.
 
 // A person for the card's holder to call, in `language`, unless they share none or the number is
-// blank. There's no step for anyone whose number is on a phone list that the holder lacks.
-pub data Step { person: Person, language: Text?, role: Role, if_no_answer: Fallback }
+// blank. `at` is their row. There's no step for anyone whose number is on a phone list that the
+// holder lacks.
+pub data Step { at: Size, person: Person, language: Text?, if_no_answer: Fallback }
 
-pub type Role =
-  | ordinary
-  | deputy       // They stand in for the person who didn't answer.
-  | handed_over  // That deputy makes this call, if they answer.
-
+// What becomes of the list of a person who doesn't answer.
 pub type Fallback =
   | carry_on
-  | take_over(List<Step>)
-  // The holder lacks the list, so the one step is its deputy's, and the others on it are left off.
-  // `handed` is those of them whom the deputy is asked to call.
-  | deputy_only(steps: List<Step>, handed: List<Id>)
+  | take_over(List<Step>)  // The list has no deputy, so the holder makes its calls.
+  | call_deputy(Handover)
   | no_phone_list
+
+pub data Handover {
+  deputy: Step,
+  // The rows on the list that the deputy is asked to call, if they answer.
+  handed: List<Size>,
+  // A step for everyone else on the list, or none if they're left off since the holder lacks it.
+  others: List<Step>?,
+}
 
 // A card for each row of the cascade.
 pub fn make(take plan: Plan) -> List<Card> {
@@ -40,7 +43,7 @@ pub fn make(take plan: Plan) -> List<Card> {
     result.size == timed.rows.size and every at, card in result {
       card.row == timed.rows[at]
         and card.caller == card.row.parent.map(owner => timed.rows[owner].person)
-        and covers_list(card.steps, at, timed.outline.entries[at].calls, false, timed.outline)
+        and covers_list(card.steps, at, timed.outline.entries[at].calls, timed.outline)
         and covers_stand_in(card.stand_in, at, timed.outline)
     }
   }
@@ -48,14 +51,14 @@ pub fn make(take plan: Plan) -> List<Card> {
   edits.clear_marks(edit plan)
   cascade = Cascade(plan)
   outline = cascade.outline
-  var cards = List<Card>(), handed = Set<Id>()
+  var cards = List<Card>(), handed = Set<Size>()
   var stand_ins = List<StandIn?>.filled(outline.entries.size, none)
   for at, entry in outline.entries {
     invariant cards.size == at and stand_ins.size == outline.entries.size
     invariant every row, card in cards {
       card.row == cascade.rows[row]
         and card.caller == card.row.parent.map(owner => cascade.rows[owner].person)
-        and covers_list(card.steps, row, outline.entries[row].calls, false, outline)
+        and covers_list(card.steps, row, outline.entries[row].calls, outline)
         and covers_stand_in(card.stand_in, row, outline)
     }
 
@@ -75,7 +78,7 @@ pub fn make(take plan: Plan) -> List<Card> {
       stand_ins[deputy] = stand_in
     }
 
-    steps = steps_for(at, entry.calls, false, outline)
+    steps = steps_for(at, entry.calls, outline)
     note_handed(steps, edit handed)
     cards.push(Card {
       row: cascade.rows[at],
@@ -89,15 +92,15 @@ pub fn make(take plan: Plan) -> List<Card> {
 }
 
 // The calls on the list of the row `owner` that its deputy may be asked to make.
-fn stand_in_for(deputy: Size, owner: Size, handed: Set<Id>, outline: Outline) -> StandIn {
+fn stand_in_for(deputy: Size, owner: Size, handed: Set<Size>, outline: Outline) -> StandIn {
   proved require outline.entries.get(owner)?.deputy == deputy
   claim covers_stand_in(result, deputy, outline)
 
   var list = others_than_deputy(outline.entries[owner])
   holds_list = outline.entries[owner].person.list_holders.has(outline.entries[deputy].person.id)
   if not holds_list and not list.is_empty() { return :no_phone_list }
-  if owner != 0 { list.retain(at => handed.has(outline.entries[at].person.id)) }
-  :calls(steps_for(deputy, list, false, outline))
+  if owner != 0 { list.retain(at => handed.has(at)) }
+  :calls(steps_for(deputy, list, outline))
 }
 
 fn others_than_deputy(entry: Entry) -> List<Size> {
@@ -106,73 +109,71 @@ fn others_than_deputy(entry: Entry) -> List<Size> {
   entry.calls.filter(at => at != entry.deputy)
 }
 
-fn note_handed(steps: [Step], edit handed: Set<Id>) {
-  for step in steps {
-    if step.role is :handed_over { handed.add(step.person.id) }
-    match step.if_no_answer {
-      :take_over(more) => note_handed(more, edit handed)
-      :deputy_only(more, left_off) => {
-        handed.extend(left_off)
-        note_handed(more, edit handed)
-      }
-      :carry_on | :no_phone_list => {}
+fn note_handed(steps: [Step], edit handed: Set<Size>) {
+  for step in steps { note_handed_below(step, edit handed) }
+}
+
+fn note_handed_below(step: Step, edit handed: Set<Size>) {
+  match step.if_no_answer {
+    :take_over(inherited) => note_handed(inherited, edit handed)
+    :call_deputy(given) => {
+      handed.extend(given.handed)
+      note_handed_below(given.deputy, edit handed)
+      if given.others is some(rest) { note_handed(rest, edit handed) }
     }
+    :carry_on | :no_phone_list => {}
   }
 }
 
-// What the row `holder` does with these rows, which are inherited if they follow a missed call.
-fn steps_for(holder: Size, list: [Size], is_inherited: Bool, outline: Outline) -> List<Step> {
+// What the row `holder` does with these rows.
+fn steps_for(holder: Size, list: [Size], outline: Outline) -> List<Step> {
   proved require every at in list { knows_number(outline, holder, at) }
-  claim covers_list(result, holder, list, is_inherited, outline)
+  claim covers_list(result, holder, list, outline)
 
-  caller = outline.entries[holder].person
   var steps = List<Step>()
   for done, at in list {
-    invariant steps.size == done and every place, step in steps {
-      covers_call(step, holder, list[place], is_inherited, outline)
-    }
+    invariant steps.size == done
+      and every place, step in steps { covers_call(step, holder, list[place], outline) }
 
-    entry = outline.entries[at]
-    person = entry.person
-    language = shared_language(caller, person)
-    if_no_answer: Fallback = if language is none
-        or not person.has_number()
-        or entry.calls.is_empty() {
-      :carry_on
-    } else if entry.deputy is some(deputy) {
-      rest = others_than_deputy(entry)
-      if rest.is_empty() or person.list_holders.has(caller.id) {
-        :take_over(steps_for(holder, [deputy] + rest, true, outline))
-      } else {
-        :deputy_only(steps_for(holder, [deputy], true, outline), handed_ids(entry, holder, outline))
-      }
-    } else if person.list_holders.has(caller.id) {
-      :take_over(steps_for(holder, entry.calls, true, outline))
-    } else {
-      :no_phone_list
-    }
-
-    role: Role = if is_inherited { inherited_role(holder, at, outline) } else { :ordinary }
-    steps.push(Step { person, language, role, if_no_answer })
+    steps.push(step_for(holder, at, outline))
   }
 
   steps
 }
 
-fn handed_ids(entry: Entry, holder: Size, outline: Outline) -> List<Id> {
-  claim result == handed_from(entry, holder, outline)
+fn step_for(holder: Size, at: Size, outline: Outline) -> Step {
+  proved require knows_number(outline, holder, at)
+  claim covers_call(result, holder, at, outline)
 
-  entry.calls
-    .filter(at => handover.hands_over(outline, holder, at))
-    .map(at => outline.entries[at].person.id)
-}
-
-fn inherited_role(holder: Size, at: Size, outline: Outline) -> Role {
-  if outline.entries[at].parent is some(owner) and outline.entries[owner].deputy == at {
-    return :deputy
+  caller = outline.entries[holder].person
+  entry = outline.entries[at]
+  person = entry.person
+  language = shared_language(caller, person)
+  if_no_answer: Fallback = if language is none
+      or not person.has_number()
+      or entry.calls.is_empty() {
+    :carry_on
+  } else if entry.deputy is some(deputy) {
+    rest = others_than_deputy(entry)
+    can_name_rest = rest.is_empty() or person.list_holders.has(caller.id)
+    :call_deputy(Handover {
+      deputy: step_for(holder, deputy, outline),
+      handed: handed_rows(entry, holder, outline),
+      others: if can_name_rest { steps_for(holder, rest, outline) } else { none },
+    })
+  } else if person.list_holders.has(caller.id) {
+    :take_over(steps_for(holder, entry.calls, outline))
+  } else {
+    :no_phone_list
   }
 
-  if handover.hands_over(outline, holder, at) { :handed_over } else { :ordinary }
+  Step { at, person, language, if_no_answer }
+}
+
+fn handed_rows(entry: Entry, holder: Size, outline: Outline) -> List<Size> {
+  claim result == handed_from(entry, holder, outline)
+
+  entry.calls.filter(at => handover.hands_over(outline, holder, at))
 }
 
 fn shared_language(holder: Person, called: Person) -> Text? {

@@ -1,46 +1,46 @@
 // This follows the cards' steps. sheet.tests does the same with their printed words.
-import ./people { Id }
 import ./testing/samples { Draw, drawn_either_way, has_digits }
 
 fn Card.deputy_steps(self) -> List<Step> {
   if @stand_in is some(:calls(steps)) { steps } else { [] }
 }
 
-// Adds who is called, by whom and when, as `holder` follows these steps. `unnamed` is the calls
-// that they hand to a deputy, though they have no step for them.
-fn follow(
-  cards: [Card],
-  holder: Id,
-  steps: [Step],
-  unnamed: [Id],
-  away: Set<Id>,
-  edit minute: Int,
-  edit calls: List<(Int, Id, Id)>,
-) {
-  var handed = List<Id>()
-  for step in steps {
-    called = step.person.id
-    if step.language is none or not has_digits(step.person) { continue }
-    if handed.has(called) { continue }
-    calls.push((minute, holder, called))
-    if away.has(called) {
-      minute += 1
-      if step.if_no_answer is :take_over(more) {
-        follow(cards, holder, more, [], away, edit minute, edit calls)
-      } else if step.if_no_answer is :deputy_only(more, left_off) {
-        follow(cards, holder, more, left_off, away, edit minute, edit calls)
-      }
-    } else {
-      minute += 3
-      theirs = cards.first_where(card => card.row.person.id == called) else panic("no card")
-      if step.role is :deputy {
-        handed = steps.filter(other => other.role is :handed_over).map(other => other.person.id)
-        handed.extend(unnamed)
-      }
+// People are known by their rows, and those in `away` don't answer. `calls` has when each call
+// starts, who makes it and who gets it.
+data Walk { cards: List<Card>, away: Set<Size>, calls: List<(Int, Size, Size)> = [] }
 
-      first = theirs.deputy_steps().filter(other => handed.has(other.person.id))
-      var their_minute = minute
-      follow(cards, called, first + theirs.steps, [], away, edit their_minute, edit calls)
+fn Walk.follow(edit self, holder: Size, steps: [Step], edit minute: Int) {
+  for step in steps { _ = @call(holder, step, [], edit minute) }
+}
+
+// Returns whether they answer. If so, they're asked to make the calls in `handed`.
+fn Walk.call(edit self, holder: Size, step: Step, handed: [Size], edit minute: Int) -> Bool {
+  if step.language is none or not has_digits(step.person) { return false }
+  @calls.push((minute, holder, step.at))
+  if @away.has(step.at) {
+    minute += 1
+    @fall_back(holder, step.if_no_answer, edit minute)
+    return false
+  }
+
+  minute += 3
+  theirs = @cards[step.at]
+  expect theirs.row.person == step.person
+  first = theirs.deputy_steps().filter(other => handed.has(other.at))
+  var their_minute = minute
+  @follow(step.at, first + theirs.steps, edit their_minute)
+  true
+}
+
+fn Walk.fall_back(edit self, holder: Size, fallback: Fallback, edit minute: Int) {
+  match fallback {
+    :carry_on | :no_phone_list => {}
+    :take_over(inherited) => @follow(holder, inherited, edit minute)
+    :call_deputy(given) => {
+      has_answered = @call(holder, given.deputy, given.handed, edit minute)
+      others = given.others else return
+      kept = others.filter(step => not (has_answered and given.handed.has(step.at)))
+      @follow(holder, kept, edit minute)
     }
   }
 }
@@ -49,19 +49,20 @@ test "following the cards gives the calls that the screen shows" (draws: List<Dr
   plan = drawn_either_way(draws)
   cards = make(plan)
   rows = Cascade(plan).rows
-  away = Set.of(rows.filter(row => row.person.is_unreachable).map(row => row.person.id))
-
-  var followed = List<(Int, Id, Id)>()
-  if rows.find_where(row => row.heard_at() == 0) is some(first) {
-    var minute = 0
-    steps = cards[first].deputy_steps() + cards[first].steps
-    follow(cards, rows[first].person.id, steps, [], away, edit minute, edit followed)
+  var walk = Walk { cards, away: Set() }
+  for at, row in rows {
+    if row.person.is_unreachable { walk.away.add(at) }
   }
 
-  shown = rows.filter_map(row => {
-    :called(call) = row.outcome else return none
-    (call.start, rows[call.caller].person.id, row.person.id)
-  })
+  if rows.find_where(row => row.heard_at() == 0) is some(first) {
+    var minute = 0
+    walk.follow(first, cards[first].deputy_steps() + cards[first].steps, edit minute)
+  }
 
-  expect followed.size == shown.size and Set.of(followed) == Set.of(shown)
+  var shown = Set<(Int, Size, Size)>()
+  for at, row in rows {
+    if row.outcome is :called(call) { shown.add((call.start, call.caller, at)) }
+  }
+
+  expect walk.calls.size == shown.size and Set.of(walk.calls) == shown
 }

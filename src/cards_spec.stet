@@ -2,53 +2,34 @@
 part of cards
 
 // The steps are for the rows in `list`, in order. `holder` is a row too.
-pub spec fn covers_list(
-  steps: [Step],
-  holder: Int,
-  list: [Size],
-  is_inherited: Bool,
-  outline: Outline,
-) -> Bool {
-  steps.size == list.size and every place, step in steps {
-    covers_call(step, holder, list[place], is_inherited, outline)
-  }
+pub spec fn covers_list(steps: [Step], holder: Int, list: [Size], outline: Outline) -> Bool {
+  steps.size == list.size
+    and every place, step in steps { covers_call(step, holder, list[place], outline) }
 }
 
 // The step is for the row `at`, and goes on to that person's list if `holder` could take it over,
 // or else to just its deputy.
-pub spec fn covers_call(
-  step: Step,
-  holder: Int,
-  at: Int,
-  is_inherited: Bool,
-  outline: Outline,
-) -> Bool {
+pub spec fn covers_call(step: Step, holder: Int, at: Int, outline: Outline) -> Bool {
   caller = outline.entries.get(holder)?.person else return false
   entry = outline.entries.get(at) else return false
   holds_list = entry.person.list_holders.has(caller.id)
-  entry.person == step.person
+  step.at == at
+    and entry.person == step.person
     and is_shared(step.language, caller, step.person)
     and knows_number(outline, holder, at)
-    and (step.role is :deputy) == (is_inherited and is_deputy(outline, at))
-    and (step.role is :handed_over) == (is_inherited and is_handed_over(outline, holder, at))
     and match step.if_no_answer {
       :carry_on => not can_call(caller, step.person) or entry.calls.size == 0
       :no_phone_list => not holds_list and entry.deputy is none
-      :deputy_only(more, handed) => step.person.has_number()
-        and not holds_list
-        and others(entry).size > 0
+      :take_over(inherited) => step.person.has_number()
+        and holds_list
+        and entry.deputy is none
+        and covers_list(inherited, holder, entry.calls, outline)
+      :call_deputy(given) => step.person.has_number()
         and entry.deputy is some(deputy)
-        and covers_list(more, holder, [deputy], true, outline)
-        and handed == handed_from(entry, holder, outline)
-      :take_over(more) => step.person.has_number()
-        and (holds_list or (entry.deputy is not none and others(entry).size == 0))
-        and covers_list(
-          more,
-          holder,
-          (if entry.deputy is some(deputy) { [deputy] } else { [] }) + others(entry),
-          true,
-          outline,
-        )
+        and covers_call(given.deputy, holder, deputy, outline)
+        and given.handed == handed_from(entry, holder, outline)
+        and (given.others is none) == (not holds_list and others(entry).size > 0)
+        and if given.others is some(rest) { covers_list(rest, holder, others(entry), outline) }
     }
 }
 
@@ -60,11 +41,9 @@ pub spec fn is_deputy(outline: Outline, at: Int) -> Bool {
 // The rows on a person's list, apart from their deputy's.
 pub spec fn others(entry: Entry) -> [Size] { entry.calls.filter(at => at != entry.deputy) }
 
-// Those on a person's list whom `holder` hands to its deputy.
-pub spec fn handed_from(entry: Entry, holder: Int, outline: Outline) -> [Id] {
-  entry.calls
-    .filter(at => is_handed_over(outline, holder, at))
-    .map(at => outline.entries[at].person.id)
+// The rows on a person's list that `holder` hands to its deputy.
+pub spec fn handed_from(entry: Entry, holder: Int, outline: Outline) -> [Size] {
+  entry.calls.filter(at => is_handed_over(outline, holder, at))
 }
 
 // The head's deputy has the head's whole list. Any other has calls from their caller's. Neither has
@@ -79,10 +58,10 @@ pub spec fn covers_stand_in(stand_in: StandIn?, holder: Int, outline: Outline) -
   is_deputy(outline, holder)
     and not lacks_list
     and if owner == 0 {
-      covers_list(steps, holder, list, false, outline)
+      covers_list(steps, holder, list, outline)
     } else {
       every step in steps {
-        any at in list { covers_call(step, holder, at, false, outline) }
+        any at in list { covers_call(step, holder, at, outline) }
       }
     }
 }
