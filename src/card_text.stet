@@ -1,6 +1,6 @@
 // A pocket card in words, wrapped to its width.
 import extra/tui
-import ./cards { Card, Handover, StandIn, Step }
+import ./cards { Card, Handover, Duty, Step }
 import ./numbers
 import ./people { Person }
 
@@ -15,19 +15,19 @@ pub fn lines_of(card: Card) -> List<Text> {
   lines.push("")
   add_wrapped(edit lines, "", incoming_call(card))
   lines.push("")
-  if card.stand_in is some(stand_in) {
+  if card.duty is some(duty) {
     lines.push("AS DEPUTY")
     caller = card.caller else panic("a deputy is on someone's list")
-    duty = standing_in(card.row.parent == 0, stand_in)
-    add_wrapped(edit lines, "", words("You stand in for {caller.name}. {duty}"))
-    if stand_in is :calls(steps) {
+    sentence = duty_sentence(card.row.parent == 0, duty)
+    add_wrapped(edit lines, "", words("You stand in for {caller.name}. {sentence}"))
+    if duty is :calls(steps) {
       for place, step in steps { add_step(edit lines, step, Label { number: "D{place + 1}" }) }
     }
 
     lines.push("")
   }
 
-  lines.push(own_calls(card.stand_in is not none, not card.steps.is_empty()))
+  lines.push(own_calls(card.duty is not none, not card.steps.is_empty()))
   for place, step in card.steps { add_step(edit lines, step, Label { number: "{place + 1}" }) }
   lines
 }
@@ -39,7 +39,7 @@ table own_calls(is_deputy: Bool, has_calls: Bool) -> Str {
   true  | false => "You have no calls of your own."
 }
 
-table standing_in(is_for_head: Bool, stand_in: StandIn) -> Str {
+table duty_sentence(is_for_head: Bool, duty: Duty) -> Str {
   true  | :no_phone_list               => "If the news comes to you in their place, tell the coordinator that you don't have their phone list."
   true  | :calls([])                   => "If the news comes to you in their place, they have no other calls."
   true  | :calls(_)                    => "If the news comes to you in their place, and only when asked, make these calls first:"

@@ -10,10 +10,11 @@ import ./tree { Plan, without_marks }
 
 part cards_spec
 
-// `row` is where the holder stands when everyone answers. Only a deputy has `stand_in`.
-pub data Card { row: Row, caller: Person?, steps: List<Step>, stand_in: StandIn? }
+// `row` is where the holder stands when everyone answers. Only a deputy has a `duty`.
+pub data Card { row: Row, caller: Person?, steps: List<Step>, duty: Duty? }
 
-pub type StandIn =
+// What a deputy may have to do in their caller's place.
+pub type Duty =
   | calls(List<Step>)  // They may be asked to make these calls from their caller's list.
   | no_phone_list      // There are others on that list, but they lack it.
 
@@ -44,7 +45,7 @@ pub fn make(take plan: Plan) -> List<Card> {
       card.row == timed.rows[at]
         and card.caller == card.row.parent.map(owner => timed.rows[owner].person)
         and covers_list(card.steps, at, timed.outline.entries[at].calls, timed.outline)
-        and covers_stand_in(card.stand_in, at, timed.outline)
+        and covers_duty(card.duty, at, timed.outline)
     }
   }
 
@@ -52,30 +53,30 @@ pub fn make(take plan: Plan) -> List<Card> {
   cascade = Cascade(plan)
   outline = cascade.outline
   var cards = List<Card>(), handed = Set<Size>()
-  var stand_ins = List<StandIn?>.filled(outline.entries.size, none)
+  var duties = List<Duty?>.filled(outline.entries.size, none)
   for at, entry in outline.entries {
-    invariant cards.size == at and stand_ins.size == outline.entries.size
+    invariant cards.size == at and duties.size == outline.entries.size
     invariant every row, card in cards {
       card.row == cascade.rows[row]
         and card.caller == card.row.parent.map(owner => cascade.rows[owner].person)
         and covers_list(card.steps, row, outline.entries[row].calls, outline)
-        and covers_stand_in(card.stand_in, row, outline)
+        and covers_duty(card.duty, row, outline)
     }
 
-    invariant every row in at..stand_ins.size {
+    invariant every row in at..duties.size {
       if outline.entries[row].parent is some(owner) and owner < at {
-        covers_stand_in(stand_ins[row], row, outline)
+        covers_duty(duties[row], row, outline)
       } else {
-        stand_ins[row] is none
+        duties[row] is none
       }
     }
 
     // Only those above this row, and their deputies, can miss a call to it. So `handed` already has
     // all that any card says to hand to its deputy.
     if entry.deputy is some(deputy) {
-      stand_in = stand_in_for(deputy, at, handed, outline)
-      if stand_in is :calls(steps) { note_handed(steps, edit handed) }
-      stand_ins[deputy] = stand_in
+      duty = duty_of(deputy, at, handed, outline)
+      if duty is :calls(steps) { note_handed(steps, edit handed) }
+      duties[deputy] = duty
     }
 
     steps = steps_for(at, entry.calls, outline)
@@ -84,7 +85,7 @@ pub fn make(take plan: Plan) -> List<Card> {
       row: cascade.rows[at],
       caller: entry.parent.map(owner => outline.entries[owner].person),
       steps,
-      stand_in: stand_ins[at].take(),
+      duty: duties[at].take(),
     })
   }
 
@@ -92,9 +93,9 @@ pub fn make(take plan: Plan) -> List<Card> {
 }
 
 // The calls on the list of the row `owner` that its deputy may be asked to make.
-fn stand_in_for(deputy: Size, owner: Size, handed: Set<Size>, outline: Outline) -> StandIn {
+fn duty_of(deputy: Size, owner: Size, handed: Set<Size>, outline: Outline) -> Duty {
   proved require outline.entries.get(owner)?.deputy == deputy
-  claim covers_stand_in(result, deputy, outline)
+  claim covers_duty(result, deputy, outline)
 
   var list = others_than_deputy(outline.entries[owner])
   holds_list = outline.entries[owner].person.list_holders.has(outline.entries[deputy].person.id)

@@ -2,7 +2,7 @@
 import ./testing/samples { Draw, drawn_either_way, has_digits }
 
 fn Card.deputy_steps(self) -> List<Step> {
-  if @stand_in is some(:calls(steps)) { steps } else { [] }
+  if @duty is some(:calls(steps)) { steps } else { [] }
 }
 
 // People are known by their rows, and those in `away` don't answer. `calls` has when each call

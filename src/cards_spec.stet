@@ -48,13 +48,13 @@ pub spec fn handed_from(entry: Entry, holder: Int, outline: Outline) -> [Size] {
 
 // The head's deputy has the head's whole list. Any other has calls from their caller's. Neither has
 // any if they lack that phone list.
-pub spec fn covers_stand_in(stand_in: StandIn?, holder: Int, outline: Outline) -> Bool {
-  duty = stand_in else return not is_deputy(outline, holder)
+pub spec fn covers_duty(duty: Duty?, holder: Int, outline: Outline) -> Bool {
+  given = duty else return not is_deputy(outline, holder)
   owner = outline.entries.get(holder)?.parent else return false
   list = others(outline.entries[owner])
   lacks_list = list.size > 0
     and not outline.entries[owner].person.list_holders.has(outline.entries[holder].person.id)
-  :calls(steps) = duty else return is_deputy(outline, holder) and lacks_list
+  :calls(steps) = given else return is_deputy(outline, holder) and lacks_list
   is_deputy(outline, holder)
     and not lacks_list
     and if owner == 0 {

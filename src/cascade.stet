@@ -410,7 +410,9 @@ fn Cascade.next_call(self, owner: Size, at: Size) -> Outcome {
   }
 
   if not person.has_number() { return :blocked(caller, :no_number) }
-  if not handover.has_list(@outline, caller, at) { return :blocked(caller, :no_phone_list) }
+  if not handover.can_look_up_number(@outline, caller, at) {
+    return :blocked(caller, :no_phone_list)
+  }
 
   start = @free_at[caller]
   length = if person.is_unreachable { @timing.missed } else { @timing.answered }

@@ -40,8 +40,9 @@ pub spec fn is_handed_over(outline: Outline, caller: Int, at: Int) -> Bool {
     and is_as_able(outline, deputy, caller, at)
 }
 
-// Whether the caller has the phone list that they need for this call, if they need one.
-pub fn has_list(outline: Outline, caller: Size, at: Size) -> Bool {
+// Whether the caller has somewhere to find the number for this call. A deputy's needs no phone
+// list.
+pub fn can_look_up_number(outline: Outline, caller: Size, at: Size) -> Bool {
   claim result == knows_number(outline, caller, at)
 
   holder = outline.entries[caller].person.id
@@ -65,7 +66,7 @@ fn can_make(outline: Outline, caller: Size, at: Size) -> Bool {
   claim result == is_able(outline, caller, at)
 
   called = outline.entries[at].person
-  has_list(outline, caller, at)
+  can_look_up_number(outline, caller, at)
     and outline.entries[caller].person.shares_language(called)
     and called.has_number()
 }
