@@ -2,6 +2,7 @@
 import extra/tui
 import ./cards { Card, Handover, Duty, Step }
 import ./numbers
+import ./outline { head_row }
 import ./people { Person }
 
 // At ten characters to the inch, a card is about as wide as a pocket notebook.
@@ -18,7 +19,7 @@ pub fn lines_of(card: Card) -> List<Text> {
   if card.duty is some(duty) {
     lines.push("AS DEPUTY")
     caller = card.caller else panic("a deputy is on someone's list")
-    sentence = duty_sentence(card.row.parent == 0, duty)
+    sentence = duty_sentence(card.row.parent == head_row, duty)
     add_wrapped(edit lines, "", words("You stand in for {caller.name}. {sentence}"))
     if duty is :calls(steps) {
       for place, step in steps { add_step(edit lines, step, Label { number: "D{place + 1}" }) }

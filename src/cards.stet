@@ -4,7 +4,7 @@
 import ./cascade { Cascade, Row }
 import ./edits
 import ./handover { is_handed_over, knows_number }
-import ./outline { Entry, Outline }
+import ./outline { Entry, Outline, head_row }
 import ./people { Person, can_call, can_talk }
 import ./tree { Plan, without_marks }
 
@@ -100,7 +100,7 @@ fn duty_of(deputy: Size, owner: Size, handed: Set<Size>, outline: Outline) -> Du
   var list = others_than_deputy(outline.entries[owner])
   holds_list = outline.entries[owner].person.list_holders.has(outline.entries[deputy].person.id)
   if not holds_list and not list.is_empty() { return :no_phone_list }
-  if owner != 0 { list.retain(at => handed.has(at)) }
+  if owner != head_row { list.retain(at => handed.has(at)) }
   :calls(steps_for(deputy, list, outline))
 }
 

@@ -57,7 +57,7 @@ pub spec fn covers_duty(duty: Duty?, holder: Int, outline: Outline) -> Bool {
   :calls(steps) = given else return is_deputy(outline, holder) and lacks_list
   is_deputy(outline, holder)
     and not lacks_list
-    and if owner == 0 {
+    and if owner == head_row {
       covers_list(steps, holder, list, outline)
     } else {
       every step in steps {

@@ -2,7 +2,7 @@
 // the tree has it.
 import unicode
 import ./handover { is_able, is_as_able, is_handed_over, knows_number }
-import ./outline { Outline }
+import ./outline { Outline, head_row }
 import ./people { can_call, can_talk, Person }
 import ./tree {
   Branch, Plan, Timing, without_deputies, list_parents, all_answer, calls_made, everyone,
@@ -142,12 +142,12 @@ spec fn is_handled(outline: Outline, rows: [Row], at: Int, outcome: Outcome) -> 
   deputy = outline.entries.get(owner)?.deputy
   match above.outcome {
     :first | :called(_) if not above.person.is_unreachable => falls_to(outline, at, outcome, owner)
-    :first if owner == 0 and deputy == at => if entry.person.has_number() {
+    :first if owner == head_row and deputy == at => if entry.person.has_number() {
       outcome is :first
     } else {
-      outcome is :blocked(0, :no_number)
+      outcome is :blocked(who, :no_number) and who == head_row
     }
-    :first if owner == 0 and deputy is some(stand_in) and would_answer(outline, stand_in) =>
+    :first if owner == head_row and deputy is some(stand_in) and would_answer(outline, stand_in) =>
       falls_to(outline, at, outcome, stand_in)
     :called(call)
       if deputy is some(stand_in)
@@ -211,12 +211,15 @@ pub fn Cascade.new(plan: Plan) -> Cascade {
     == if plan.head is some(head) { everyone(head) } else { [] }
 
   // Each is on the list that the plan puts them on.
-  claim if plan.head is some(head) { parent_rows(result.rows) == parents(head, 0, none) }
+  claim if plan.head is some(head) { parent_rows(result.rows) == parents(head, head_row, none) }
   claim result.timing == plan.timing and result.outline == Outline(plan)
 
   // Everyone's turn comes, in order.
   claim every at in 0..result.rows.size { result.turns.has(at) }
-  claim if plan.head is not none { result.turns == [0] + turns_below(result.outline, 0) }
+  claim if plan.head is not none {
+    result.turns == [head_row] + turns_below(result.outline, head_row)
+  }
+
   claim if plan.head is some(head) and all_answer(head) {
     result.finish == plan.timing.answered * rounds(head)
   }
@@ -230,8 +233,8 @@ pub fn Cascade.new(plan: Plan) -> Cascade {
 
   var cascade = Cascade { timing: plan.timing, free_at: List.filled(rows.size, 0), outline, rows }
   if plan.head is not none {
-    cascade.take_turn(0)
-    cascade.go_down(0)
+    cascade.take_turn(head_row)
+    cascade.go_down(head_row)
     prove every at in 0..cascade.rows.size { cascade.turns.has(at) } by {
       all_have_turns(cascade.outline, cascade.turns, at)
     }
@@ -249,7 +252,7 @@ pub proof fn deputies_strand_nobody(head: Branch, timing: Timing) {
     }
   }
 
-  same_outline(head, 0, none)
+  same_outline(head, head_row, none)
   if Cascade.new(Plan { head, timing }) returns ours
       and Cascade.new(Plan { head: without_deputies(head), timing }) returns plain {
     prove ours.rows.size == everyone(head).size and plain.rows.size == ours.rows.size
@@ -400,7 +403,9 @@ fn Cascade.next_call(self, owner: Size, at: Size) -> Outcome {
   claim if result is :called(call) { is_possible(@outline, @rows, at, call) }
 
   person = @rows[at].person
-  if owner == 0 and @rows[owner].person.is_unreachable and @outline.entries[owner].deputy == at {
+  if owner == head_row
+      and @rows[owner].person.is_unreachable
+      and @outline.entries[owner].deputy == at {
     return if person.has_number() { :first } else { :blocked(owner, :no_number) }
   }
 

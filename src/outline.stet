@@ -2,6 +2,9 @@
 import ./people { Person }
 import ./tree { Branch, Plan, everyone, list_parents, parents }
 
+// The row of the person at the top of the tree.
+pub const head_row = 0
+
 // `parent` is the row of the person whose list they're on, and `calls` are the rows on their own.
 pub data Entry {
   person: Person,
@@ -13,7 +16,11 @@ pub data Entry {
 
 pub type Outline { pub readonly entries: List<Entry> }
   claim every at, entry in @entries {
-    if entry.parent is some(owner) { owner < at and @entries[owner].calls.has(at) } else { at == 0 }
+    if entry.parent is some(owner) {
+      owner < at and @entries[owner].calls.has(at)
+    } else {
+      at == head_row
+    }
   }
 
   claim every at in 0..@entries.size { has_own_list(@entries, at) }
@@ -43,8 +50,8 @@ pub spec fn has_calls(entries: [Entry], owner: Int, calls: [Branch]) -> Bool {
 pub fn Outline.new(plan: Plan) -> Outline {
   claim if plan.head is some(head) {
     result.entries.map(entry => entry.person) == everyone(head)
-      and parent_rows(result.entries) == parents(head, 0, none)
-      and result.entries[0].branch == head
+      and parent_rows(result.entries) == parents(head, head_row, none)
+      and result.entries[head_row].branch == head
   } else {
     result.entries.is_empty()
   }

@@ -1,6 +1,7 @@
 // The cascade in words.
 import ./cascade { Cascade, Row }
 import ./numbers
+import ./outline { head_row }
 import ./people { Person }
 
 pub fn summary(cascade: Cascade) -> Text {
@@ -34,7 +35,7 @@ pub fn brief_outcome(cascade: Cascade, row: Row) -> Text {
 pub fn full_outcome(cascade: Cascade, row: Row) -> Text {
   owner = row.parent else {
     if not row.person.is_unreachable { return "Has the news first." }
-    deputy = cascade.stand_in(0) else return "Unreachable, so the calls never start."
+    deputy = cascade.stand_in(head_row) else return "Unreachable, so the calls never start."
     return "Unreachable, so {name(cascade, deputy)} has the news first."
   }
 

@@ -35,7 +35,7 @@ spec fn spreads(
 
 proof fn all_have_turns(outline: Outline, turns: [Size], at: Int) {
   require 0 <= at < outline.entries.size
-    and spreads(outline, [0], turns, outline.entries[0].calls, none)
+    and spreads(outline, [head_row], turns, outline.entries[head_row].calls, none)
   claim turns.has(at)
   decreases at
 

@@ -19,7 +19,7 @@ spec fn keeps_up(ours: Cascade, plain: Cascade, at: Int) -> Bool {
   with_deputies = ours.rows.get(at)?.outcome else return false
   outcome = plain.rows.get(at)?.outcome else return false
   match outcome {
-    :first => at == 0 and with_deputies is :first
+    :first => at == head_row and with_deputies is :first
     :called(usual) => with_deputies is :called(call)
       and every below in ours.outline.entries[at].calls {
         is_as_able(ours.outline, call.caller, usual.caller, below)
