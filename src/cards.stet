@@ -149,10 +149,7 @@ fn step_for(holder: Size, at: Size, outline: Outline) -> Step {
   caller = outline.entries[holder].person
   entry = outline.entries[at]
   person = entry.person
-  language = shared_language(caller, person)
-  if_no_answer: Fallback = if language is none
-      or not person.has_number()
-      or entry.calls.is_empty() {
+  if_no_answer: Fallback = if entry.calls.is_empty() or not caller.can_phone(person) {
     :carry_on
   } else if entry.deputy is some(deputy) {
     rest = others_than_deputy(entry)
@@ -168,7 +165,7 @@ fn step_for(holder: Size, at: Size, outline: Outline) -> Step {
     :no_phone_list
   }
 
-  Step { at, person, language, if_no_answer }
+  Step { at, person, language: shared_language(caller, person), if_no_answer }
 }
 
 fn handed_rows(entry: Entry, holder: Size, outline: Outline) -> List<Size> {

@@ -65,10 +65,8 @@ pub fn hands_over(outline: Outline, caller: Size, at: Size) -> Bool {
 fn can_make(outline: Outline, caller: Size, at: Size) -> Bool {
   claim result == is_able(outline, caller, at)
 
-  called = outline.entries[at].person
   can_look_up_number(outline, caller, at)
-    and outline.entries[caller].person.shares_language(called)
-    and called.has_number()
+    and outline.entries[caller].person.can_phone(outline.entries[at].person)
 }
 
 // Whether the deputy couldn't make one of the calls, from `at` down, that the caller could.

@@ -77,7 +77,7 @@ fn count_rounds(branch: Branch) -> Int {
   for done, below in branch.calls {
     invariant made == calls_made(branch.person, branch.calls[..done])
 
-    if branch.person.shares_language(below.person) and below.person.has_number() {
+    if branch.person.can_phone(below.person) {
       made += 1
       longest = max(longest, made + count_rounds(below))
     }

@@ -68,6 +68,13 @@ pub fn Person.shares_language(self, other: Person) -> Bool {
   @languages.any(language => other.speaks(language))
 }
 
+// Whether this person could make a call to `called`, given their number.
+pub fn Person.can_phone(self, called: Person) -> Bool {
+  claim result == can_call(self, called)
+
+  @shares_language(called) and called.has_number()
+}
+
 test "a language is the same however it's capitalized" {
   rania = Person { id: Id(1), name: "Rania", languages: [Language("French"), Language("Arabic")] }
   omar = Person { id: Id(2), name: "Omar", languages: [Language("ARABIC")] }
