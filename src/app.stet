@@ -181,7 +181,7 @@ pub fn App.stop_moving(edit self, moved: Id) {
 }
 
 pub fn App.show_card(edit self) {
-  @mode = :showing_card(card_text.lines_of(cards.make(@plan.value)[@selected]))
+  @mode = :showing_card(card_text.on_screen(cards.make(@plan.value)[@selected]))
 }
 
 pub fn App.order_calls(edit self) {

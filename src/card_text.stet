@@ -1,7 +1,7 @@
 // A pocket card in words, wrapped to its width.
 import extra/tui
-import ./cards { Card, Handover, Duty, Step }
-import ./numbers
+import ./cards { Card, Duty, Handover, Step }
+import ./contact { Contact }
 import ./outline { head_row }
 import ./people { Person }
 
@@ -10,9 +10,10 @@ pub const card_columns = 44
 
 pub const heading = "PHONE TREE"
 
+// The card as it's printed.
 pub fn lines_of(card: Card) -> List<Text> {
   var lines: List<Text> = [heading]
-  add_wrapped(edit lines, "", contact(card.row.person))
+  add_wrapped(edit lines, "", pieces_of(contact.on_paper_with_gap(card.row.person)))
   lines.push("")
   add_wrapped(edit lines, "", incoming_call(card))
   lines.push("")
@@ -32,6 +33,9 @@ pub fn lines_of(card: Card) -> List<Text> {
   for place, step in card.steps { add_step(edit lines, step, Label { number: "{place + 1}" }) }
   lines
 }
+
+// The card as a terminal has to show it. Its lines break where the printed card's do.
+pub fn on_screen(card: Card) -> List<Text> { lines_of(card).map(line => contact.preview(line)) }
 
 table own_calls(is_deputy: Bool, has_calls: Bool) -> Str {
   false | true  => "Then call, in this order:"
@@ -53,7 +57,8 @@ fn incoming_call(card: Card) -> List<Text> {
   minute = card.row.heard_at()
     else return words("As the tree stands, the news won't reach you. Tell the coordinator.")
 
-  words("If everyone answers, you'll hear by minute {minute} from") + contact(caller)
+  words("If everyone answers, you'll hear by minute {minute} from")
+    + pieces_of(contact.on_paper_with_gap(caller))
 }
 
 // A step's number, such as 2 or D1, and how far it's indented.
@@ -76,10 +81,11 @@ fn add_step(edit lines: List<Text>, step: Step, label: Label, lead: Str = "") {
 
 // Says whom to call and in what language, or why they can't be called. Returns whether they can.
 fn add_call(edit lines: List<Text>, step: Step, label: Label, lead: Str) -> Bool {
+  who = pieces_of(contact.on_paper(step.person))
   (pieces, is_possible) = match step.language {
-    none => (skipped_call(step, "no shared language"), false)
-    some(_) if not step.person.has_number() => (skipped_call(step, "no number"), false)
-    some(language) => (contact(step.person) + words("({language})"), true)
+    none => (skipped_call(who, "no shared language"), false)
+    some(_) if not step.person.has_number() => (skipped_call(who, "no number"), false)
+    some(language) => (who + words("({language})"), true)
   }
 
   add_wrapped(edit lines, label.text(), words(lead) + pieces)
@@ -138,7 +144,9 @@ fn add_request(edit lines: List<Text>, label: Label, handed: Set<Size>, others: 
 
   add_sentence(edit lines, label, "If they answer, hand over these calls, and skip them yourself:")
   for step in steps {
-    if handed.has(step.at) { add_wrapped(edit lines, "{label.margin()}- ", named(step)) }
+    if handed.has(step.at) {
+      add_wrapped(edit lines, "{label.margin()}- ", pieces_of(contact.on_paper(step.person)))
+    }
   }
 }
 
@@ -146,24 +154,18 @@ fn add_sentence(edit lines: List<Text>, label: Label, sentence: Str) {
   add_wrapped(edit lines, label.margin(), words(sentence))
 }
 
-// The number tells which of two namesakes is meant.
-fn named(step: Step) -> List<Text> {
-  if step.person.has_number() { contact(step.person) } else { words(step.person.name) }
-}
-
-fn skipped_call(step: Step, why: Str) -> List<Text> {
-  var who = named(step)
+fn skipped_call(take who: List<Text>, why: Str) -> List<Text> {
   who[who.size - 1].add(":")
   who + words("{why}. Tell the coordinator.")
 }
 
 fn words(text: Str) -> List<Text> { text.words().map(word => "{word}") }
 
-// The number is one piece, so that it's never split over two lines. A missing one leaves a blank to
-// fill in by hand.
-fn contact(person: Person) -> List<Text> {
-  number = if person.has_number() { numbers.for_paper(person.phone) } else { "___________" }
-  words("{person.name},") + ["tel {number}"]
+// The number is one piece, so that it's never split over two lines.
+fn pieces_of(shown: Contact) -> List<Text> {
+  var pieces = words(shown.name)
+  if shown.number is some(number) { pieces.push(number) }
+  pieces
 }
 
 // Nothing is cut off: a piece that's too long for a line runs past the edge.

@@ -2,8 +2,8 @@
 import extra/term_ui as ui
 import ./app { App }
 import ./chart { bad, muted }
+import ./contact
 import ./edits
-import ./numbers
 import ./wording
 
 pub fn show(edit app: App) {
@@ -80,7 +80,7 @@ fn phone_list(edit app: App) {
     app.selected_holder = ui.list("holders", holders.size, app.selected_holder, at => {
       holder = app.cascade.rows[holders[at]].person
       tick = if owner.list_holders.has(holder.id) { "x" } else { " " }
-      ui.text("[{tick}] {wording.name_and_phone(holder)}")
+      ui.text("[{tick}] {contact.on_screen(holder)}")
     })
 
     if holders.get(app.selected_holder) is some(row) and ui.is_pressed(:char(' ')) {
@@ -103,7 +103,7 @@ fn unreached(edit app: App) {
     () => {
       if rows.is_empty() { ui.label("Everyone is reached.") }
       ui.scroll_list("names", rows.size, at => {
-        ui.text(wording.name_and_phone(rows[at].person), style: bad)
+        ui.text(contact.on_screen(rows[at].person), style: bad)
         ui.column(padding: (2, 0), () => ui.text(wording.full_outcome(app.cascade.value, rows[at])))
       })
 
@@ -114,7 +114,7 @@ fn unreached(edit app: App) {
 
 fn card(edit app: App, lines: [Text]) {
   ui.dialog("card", "Pocket card", width: :fixed(52), height: :percent(90), () => {
-    ui.scroll_list("lines", lines.size, at => ui.text(numbers.for_screen(lines[at])))
+    ui.scroll_list("lines", lines.size, at => ui.text(lines[at]))
     footer(edit app, "↑↓ scroll  Esc close")
   })
 }

@@ -4,6 +4,7 @@ import extra/tui { Run, Style }
 import ./app { App }
 import ./cascade { Cascade }
 import ./chart { bad, muted }
+import ./contact
 import ./dialogs
 import ./edits
 import ./people { Person }
@@ -111,7 +112,7 @@ fn title_line(app: App) {
 fn selected_lines(app: App) {
   row = app.cascade.rows[app.selected]
   ui.row(gap: 2, () => {
-    ui.label(wording.name_and_phone(row.person), style: bold)
+    ui.label(contact.on_screen(row.person), style: bold)
     ui.label(wording.languages(row.person), width: :fill)
   })
 

@@ -1,6 +1,5 @@
 // The cascade in words.
 import ./cascade { Cascade, Row }
-import ./numbers
 import ./outline { head_row }
 import ./people { Person }
 
@@ -62,11 +61,4 @@ fn name(cascade: Cascade, at: Size) -> Str { cascade.rows[at].person.name }
 fn caller_name(cascade: Cascade, caller: Size, owner: Size) -> Text {
   if caller == owner { return name(cascade, caller) }
   "{name(cascade, caller)} (in place of {name(cascade, owner)})"
-}
-
-// Without "tel" before it, a number that follows an Arabic name is drawn with its groups of digits
-// in the opposite order.
-pub fn name_and_phone(person: Person) -> Text {
-  if not person.has_number() { return person.name }
-  "{person.name}, tel {numbers.for_screen(numbers.for_paper(person.phone))}"
 }

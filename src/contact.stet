@@ -1,6 +1,34 @@
-// Phone numbers as they're shown. Unicode lays out groups of Arabic digits, and of any digits after
-// an Arabic word, from the right. But a number is dialled from the left in every language.
+// How a person and their number are shown. Unicode lays out groups of Arabic digits, and of any
+// digits after an Arabic word, from the right. But a number is dialled from the left in every
+// language.
 import unicode
+import ./people { Person }
+
+// As in "Rania Haddad," and "tel 06 555 0101". They're apart so that a card can wrap the name, and
+// keep the number on one line.
+pub data Contact { name: Text, number: Text? }
+
+// The number tells which of two namesakes is meant. Someone who has none is just their name.
+pub fn on_paper(person: Person) -> Contact {
+  if not person.has_number() { return Contact { name: person.name, number: none } }
+  with_number(person, from_the_left(person.phone))
+}
+
+// The same, but a missing number leaves a gap to fill in by hand.
+pub fn on_paper_with_gap(person: Person) -> Contact {
+  if person.has_number() { on_paper(person) } else { with_number(person, "___________") }
+}
+
+pub fn on_screen(person: Person) -> Text {
+  Contact { name, number } = on_paper(person)
+  if number is some(shown) { "{name} {preview(shown)}" } else { name }
+}
+
+// Without "tel" before it, a number that follows an Arabic name is drawn with its groups of digits
+// in the opposite order.
+fn with_number(person: Person, number: Str) -> Contact {
+  Contact { name: "{person.name},", number: "tel {number}" }
+}
 
 // To the layout, this invisible mark is a Latin letter. Digits after one run from the left.
 const left_to_right = '\u{200e}'
@@ -13,7 +41,7 @@ const embed_end = '\u{202c}'
 const visible_left_to_right = 'ː'
 
 // The number in Western digits, with direction marks only if it could be misread without them.
-pub fn for_paper(phone: Str) -> Text {
+fn from_the_left(phone: Str) -> Text {
   var text = "", word_end: Size? = none, has_word = false, ends_in_sign = false
   for char in phone.chars {
     digit = unicode.digit_value(char)
@@ -35,8 +63,8 @@ pub fn for_paper(phone: Str) -> Text {
   if has_word or ends_in_sign { "{embed_start}{text}{embed_end}" } else { text }
 }
 
-// Text that has numbers from `for_paper` in it, as it has to be on a terminal.
-pub fn for_screen(text: Str) -> Text { text.replace("{left_to_right}", "{visible_left_to_right}") }
+// Text that was made for paper, as it has to be on a terminal.
+pub fn preview(text: Str) -> Text { text.replace("{left_to_right}", "{visible_left_to_right}") }
 
 // These are the blocks that Unicode keeps for right-to-left scripts. Their punctuation counts,
 // apart from the Arabic comma, which is laid out as a Latin one is.
@@ -49,5 +77,5 @@ fn may_run_from_right(char: Char) -> Bool {
   }
 }
 
-expect for_paper("+962 (6) 555-0103، ext 7") == "+962 (6) 555-0103، ext 7"
-expect for_screen(for_paper("رقم المكتب ٠٦")).contains("رقم المكتبː 06")
+expect from_the_left("+962 (6) 555-0103، ext 7") == "+962 (6) 555-0103، ext 7"
+expect preview(from_the_left("رقم المكتب ٠٦")).contains("رقم المكتبː 06")
