@@ -35,7 +35,11 @@ pub fn lines_of(card: Card) -> List<Text> {
 }
 
 // The card as a terminal has to show it. Its lines break where the printed card's do.
-pub fn on_screen(card: Card) -> List<Text> { lines_of(card).map(line => contact.preview(line)) }
+pub fn on_screen(card: Card) -> List<Text> {
+  var lines = lines_of(card)
+  for edit line in lines { contact.fit_for_screen(edit line) }
+  lines
+}
 
 table own_calls(is_deputy: Bool, has_calls: Bool) -> Str {
   false | true  => "Then call, in this order:"
@@ -162,9 +166,9 @@ fn skipped_call(take who: List<Text>, why: Str) -> List<Text> {
 fn words(text: Str) -> List<Text> { text.words().map(word => "{word}") }
 
 // The number is one piece, so that it's never split over two lines.
-fn pieces_of(shown: Contact) -> List<Text> {
+fn pieces_of(take shown: Contact) -> List<Text> {
   var pieces = words(shown.name)
-  if shown.number is some(number) { pieces.push(number) }
+  if take shown.number is some(number) { pieces.push(number) }
   pieces
 }
 

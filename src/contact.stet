@@ -16,12 +16,14 @@ pub fn on_paper(person: Person) -> Contact {
 
 // The same, but a missing number leaves a gap to fill in by hand.
 pub fn on_paper_with_gap(person: Person) -> Contact {
-  if person.has_number() { on_paper(person) } else { with_number(person, "___________") }
+  with_number(person, if person.has_number() { from_the_left(person.phone) } else { "___________" })
 }
 
 pub fn on_screen(person: Person) -> Text {
   Contact { name, number } = on_paper(person)
-  if number is some(shown) { "{name} {preview(shown)}" } else { name }
+  var text = if number is some(shown) { "{name} {shown}" } else { name }
+  fit_for_screen(edit text)
+  text
 }
 
 // Without "tel" before it, a number that follows an Arabic name is drawn with its groups of digits
@@ -31,14 +33,14 @@ fn with_number(person: Person, number: Str) -> Contact {
 }
 
 // To the layout, this invisible mark is a Latin letter. Digits after one run from the left.
-const left_to_right = '\u{200e}'
+const left_to_right = "\u{200e}"
 
 // What's between these runs from the left, even on a line that runs from the right.
 const embed_start = '\u{202a}'
 const embed_end = '\u{202c}'
 
 // The screen drops those three. This looks like a colon, but to the layout it's a Latin letter too.
-const visible_left_to_right = 'ː'
+const visible_left_to_right = "ː"
 
 // The number in Western digits, with direction marks only if it could be misread without them.
 fn from_the_left(phone: Str) -> Text {
@@ -47,7 +49,7 @@ fn from_the_left(phone: Str) -> Text {
     digit = unicode.digit_value(char)
     if digit is not none or char is '+' | '*' | '#' {
       // The mark goes after a whole phrase, since one between two words would swap them.
-      if word_end.take() is some(at) { text.insert(at, "{left_to_right}") }
+      if word_end.take() is some(at) { text.insert(at, left_to_right) }
       ends_in_sign = digit is none
     }
 
@@ -63,8 +65,10 @@ fn from_the_left(phone: Str) -> Text {
   if has_word or ends_in_sign { "{embed_start}{text}{embed_end}" } else { text }
 }
 
-// Text that was made for paper, as it has to be on a terminal.
-pub fn preview(text: Str) -> Text { text.replace("{left_to_right}", "{visible_left_to_right}") }
+// Changes text that was made for paper to what it has to be on a terminal.
+pub fn fit_for_screen(edit text: Text) {
+  if text.contains(left_to_right) { text = text.replace(left_to_right, visible_left_to_right) }
+}
 
 // These are the blocks that Unicode keeps for right-to-left scripts. Their punctuation counts,
 // apart from the Arabic comma, which is laid out as a Latin one is.
@@ -78,4 +82,9 @@ fn may_run_from_right(char: Char) -> Bool {
 }
 
 expect from_the_left("+962 (6) 555-0103، ext 7") == "+962 (6) 555-0103، ext 7"
-expect preview(from_the_left("رقم المكتب ٠٦")).contains("رقم المكتبː 06")
+
+test "on the screen, a mark that can be seen follows an Arabic phrase" {
+  var number = from_the_left("رقم المكتب ٠٦")
+  fit_for_screen(edit number)
+  expect number.contains("رقم المكتبː 06")
+}
