@@ -176,11 +176,11 @@ fn pieces_of(take shown: Contact) -> List<Text> {
 fn add_wrapped(edit lines: List<Text>, label: Str, pieces: [Text]) {
   var line = "{label}"
   for at, piece in pieces {
-    if at == 0 {
-      line.add(piece)
-    } else if tui.display_width("{line} {piece}") <= card_columns {
-      line.add(" {piece}")
-    } else {
+    end = line.size
+    if at > 0 { line.push(' ') }
+    line.add(piece)
+    if at > 0 and tui.display_width(line) > card_columns {
+      line.truncate(end)
       lines.push(replace(edit line, " ".repeat(label.size) + piece))
     }
   }

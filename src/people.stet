@@ -69,7 +69,7 @@ pub fn Person.shares_language(self, other: Person) -> Bool {
 }
 
 // Whether this person could make a call to `called`, given their number.
-pub fn Person.can_phone(self, called: Person) -> Bool {
+pub inline fn Person.can_phone(self, called: Person) -> Bool {
   claim result == can_call(self, called)
 
   @shares_language(called) and called.has_number()
