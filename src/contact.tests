@@ -2,10 +2,10 @@
 import ./cards
 import ./people { Line, Name }
 import ./sheet
-import ./testing/text_direction { laid_out }
 import ./testing/samples { plan_of }
-import ./tree { Branch, Plan }
+import ./testing/text_direction { laid_out }
 import ./testing/typing { after_typing }
+import ./tree { Branch, Plan }
 
 // A piece of a number, and the keys that it stands for on a phone.
 table Piece      | typed: Str | keys: Str {

@@ -65,7 +65,7 @@ fn State.save(edit self) {
 
 // Returns what to tell the user.
 fn State.print_cards(self) -> Text {
-  // Its claims keep the cards off the tree's file, so it has to be told the right one.
+  // The claims of `sheet_file.write` protect the tree only if it's given the right files.
   claim never uses files except [files.read, sheet_file.write]
   claim before sheet_file.write(out, _, tree_file) {
     out == @cards_path and tree_file.path == @file.path

@@ -71,13 +71,8 @@ pub fn opening_note(tree: cli.File) -> Text? {
 // line's argument, since going up from a Path to its folder is an opt-out.
 fn copies_beside(tree: cli.File) -> List<Path> {
   tree_name = system.decode_file_name((tree.path().name() else return []).bytes)
-  names = io.list_names("{tree.setting().parent_folder()}") catch io.Error {
-    reason: :missing | :not_folder,
-    ..,
-  } {
-    return []
-  }
-
+  folder: Path = "{tree.setting().parent_folder()}"
+  names = io.list_names(folder) catch io.Error { reason: :missing | :not_folder, .. } { return [] }
   numbers = names.filter_map(name => spare_number(try name.strip_prefix(tree_name)))
   numbers.sorted().map(number => spare_path(tree.path(), number))
 }

@@ -1,8 +1,8 @@
 import ./testing/samples {
   Draw, drawn_plan, drawn_with_deputies, has_digits, make_namesakes, plan_of, shape,
 }
-import ./tree { Plan, Timing }
 import ./testing/typing { Action, after_typing, down, escape, left, render, right, up }
+import ./tree { Plan, Timing }
 
 const office = "Ann\n  Bo\n  Cy Arabic English\n    Di English\n    Ed"
 
